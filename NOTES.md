@@ -1,0 +1,23 @@
+# Notes
+
+## Open questions
+SPEC.md is silent on these. Each has the answer that the program gives today.
+- **May a drawing be turned to fit the bed?** No. Turning it changes the grain and the engraving
+  time, so that's left to the member. It may be anywhere on the page, since only its size counts.
+- **What if a drawing fits the bed but not the material's sheet?** It gets no quote. The sheet may
+  be laid either way round.
+- **How much sheet does a job consume?** The upright rectangle around the drawing, with the space's
+  margin on each side as far as the sheet reaches. Scraps inside it count as used.
+- **Do free minutes cover the sheet or tube wear?** No, just machine time.
+- **Are overlapping engraving areas duplicates?** No. SPEC.md only removes cuts, so each area is
+  swept and charged.
+
+## Rules that must always hold
+1. Where my straight cuts overlap with the same settings, I pay for that stretch only once.
+2. Removing duplicates never loses a cut that I drew, or adds one that I didn't.
+3. A material that isn't in the approved table gets no quote.
+4. A drawing that's larger than the bed gets no quote.
+5. My free and paid minutes add up exactly to the rounded job time, and I never pay for a minute
+   while I have a free one left.
+6. I pay for at least the sheet that my drawing covers, and never for more than one sheet.
+7. The total is the sum of the items, and no item is negative.
