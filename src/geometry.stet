@@ -1,0 +1,105 @@
+// The shapes that a drawing is made of. Lengths are in millimeters, to the nearest micron, so that
+// they compare exactly. Angles grow from the x axis toward the y axis.
+import json { Json }
+import vectors { Vec2, vec2 }
+
+pub type Mm = Decimal(3)
+pub type Degrees = Decimal(3)
+
+// Within a kilometer, the product of two lengths in microns fits in an Int.
+pub type Coordinate = Mm where -1_000_000 <= it <= 1_000_000
+pub type Length = Mm where 0 < it <= 1_000_000
+
+// An arc can reach a radius further than its center.
+pub type Reach = Mm where -2_000_000 <= it <= 2_000_000
+
+pub type Angle = Degrees where -360 <= it <= 360
+
+// A position or a direction in millimeters, for estimates that needn't be exact.
+pub type Vector = Vec2<F64>
+
+pub data Point { x: Coordinate, y: Coordinate }
+pub data Line is Json { from: Point, to: Point }
+
+// A negative sweep goes the other way round. The defaults make a whole circle.
+pub data Arc is Json { center: Point, radius: Length, start: Angle = 0, sweep: Angle = 360 }
+
+pub data Dimensions is Json { width: Length, height: Length }
+
+// An upright rectangle around something.
+pub data Bounds { left: Reach, bottom: Reach, right: Reach, top: Reach }
+  where left <= right and bottom <= top
+
+pub Point is Ordered
+
+// In JSON, a point is [x, y].
+pub Point is StandIn {
+  fn stand_in(self) -> (Coordinate, Coordinate) { (@x, @y) }
+
+  fn from_stand_in(take pair: (Coordinate, Coordinate)) -> Point? { Point { x: pair.0, y: pair.1 } }
+}
+
+pub fn Point.new(x: Coordinate, y: Coordinate) -> Point { Point { x, y } }
+
+pub fn Point.vector(self) -> Vector { vec2(F64(@x), F64(@y)) }
+
+pub fn Point.bounds(self) -> Bounds { Bounds { left: @x, bottom: @y, right: @x, top: @y } }
+
+pub fn Line.length(self) -> F64 { (@to.vector() - @from.vector()).length() }
+
+pub fn Line.bounds(self) -> Bounds { @from.bounds().union(@to.bounds()) }
+
+// Returns the unit vector that points at this angle.
+pub fn direction(angle: Degrees) -> Vector {
+  radians = F64(angle).to_radians()
+  vec2(radians.cos(), radians.sin())
+}
+
+pub fn Arc.length(self) -> F64 { F64(@radius) * F64(@sweep).abs().to_radians() }
+
+// Returns the lower and the higher of the angles at the arc's ends. The lower is from 0 up to 360.
+pub fn Arc.angles(self) -> (Degrees, Degrees) {
+  low = Degrees.units(min(@start, @start + @sweep).units.floor_mod(Degrees(360).units))
+  (low, low + max(@sweep, -@sweep))
+}
+
+// Returns the arc's bounds, to the nearest micron.
+pub fn Arc.bounds(self) -> Bounds {
+  (low, high) = @angles()
+  var bounds = @bounds_at(low).union(@bounds_at(high))
+  for quarter in 1..8 {
+    angle = Degrees(90 * quarter)
+    if low < angle < high { bounds = bounds.union(@bounds_at(angle)) }
+  }
+
+  bounds
+}
+
+fn Arc.bounds_at(self, angle: Degrees) -> Bounds {
+  outward = direction(angle)
+  x = @center.x + scale(@radius, outward.x)
+  y = @center.y + scale(@radius, outward.y)
+  Bounds { left: x, bottom: y, right: x, top: y }
+}
+
+fn scale(radius: Length, sine: F64) -> Coordinate {
+  microns = (F64(radius.units) * sine).round().to_int(-radius.units, radius.units)
+  Mm.units(microns else panic("a sine is from -1 to 1"))
+}
+
+pub fn Bounds.width(self) -> Mm { @right - @left }
+
+pub fn Bounds.height(self) -> Mm { @top - @bottom }
+
+pub fn Bounds.union(self, other: Bounds) -> Bounds {
+  Bounds {
+    left: min(@left, other.left),
+    bottom: min(@bottom, other.bottom),
+    right: max(@right, other.right),
+    top: max(@top, other.top),
+  }
+}
+
+pub fn Bounds.fits(self, room: Dimensions) -> Bool {
+  @width() <= room.width and @height() <= room.height
+}

@@ -1,0 +1,38 @@
+import math { pi }
+
+expect Line { from: Point(1, 1), to: Point(4, -3) }.length() == 5.0
+expect Arc { center: Point(0, 0), radius: 10, sweep: -90 }.length().is_near(5.0 * pi, 1e-9)
+
+test "an arc's bounds hold just the part that's drawn" {
+  circle = Arc { center: Point(5, 5), radius: 10 }
+  expect circle.bounds() == Bounds { left: -5, bottom: -5, right: 15, top: 15 }
+  expect Arc { ..circle, sweep: 90 }.bounds() == Bounds { left: 5, bottom: 5, right: 15, top: 15 }
+  expect Arc { ..circle, start: 30, sweep: -60 }.bounds()
+    == Bounds { left: 13.66, bottom: 0, right: 15, top: 10 }
+}
+
+test "an arc's bounds match those of many points on it" (start: Angle, sweep: Angle) {
+  bounds = Arc { center: Point(0, 0), radius: 100, start, sweep }.bounds()
+  angles = List.filled_by(2001, i => (F64(start) + F64(sweep) * F64(i) / 2000.0).to_radians())
+  xs = angles.map(angle => 100.0 * angle.cos()).sorted_by(x => x)
+  ys = angles.map(angle => 100.0 * angle.sin()).sorted_by(y => y)
+  sides = [
+    (bounds.left, xs[0]),
+    (bounds.right, xs[2000]),
+    (bounds.bottom, ys[0]),
+    (bounds.top, ys[2000]),
+  ]
+  for (side, sampled) in sides { expect (F64(side) - sampled).abs() < 0.001 }
+}
+
+test "bounds fit a room of exactly their size, wherever they are" {
+  bounds = Line { from: Point(-100, 900), to: Point(500, 500) }.bounds()
+  expect bounds.fits(Dimensions { width: 600, height: 400 })
+  expect not bounds.fits(Dimensions { width: 599.999, height: 400 })
+  expect not bounds.fits(Dimensions { width: 600, height: 399.999 })
+}
+
+test "a point is a pair in JSON" {
+  expect json.decode<Line>(`{"from": [1, 2.5], "to": [-3, 4]}`)
+    == Line { from: Point(1, 2.5), to: Point(-3, 4) }
+}
