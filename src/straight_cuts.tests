@@ -1,0 +1,55 @@
+import ./samples { GridLine, line, rectangle }
+
+test "lines that overlap or touch become one, whichever way they were drawn" {
+  expect merge([line(0, 0, 10, 0), line(15, 0, 5, 0)]) == [line(0, 0, 15, 0)]
+  expect merge([line(1, 9, 1, -9), line(1, 2, 1, 3)]) == [line(1, -9, 1, 9)]
+  expect merge([line(-3, 2, 3, -2), line(3, -2, 9, -6)]) == [line(-3, 2, 9, -6)]
+}
+
+test "lines that cross, run side by side or leave a gap are all kept" {
+  other = each(line(5, -5, 5, 5), line(0, 0.001, 10, 0.001), line(10.001, 0, 20, 0))
+  expect merge([line(0, 0, 10, 0), other]).size == 2
+}
+
+test "two squares share their common side" {
+  merged = merge(rectangle(0, 0, 10, 10) + rectangle(10, 0, 20, 10))
+  expect merged.sum(cut => cut.length()) == 70.0
+}
+
+expect merge([line(1, 1, 1, 1)]) == []
+
+test "any line merges with its reverse" (cut: Line) {
+  reversed = Line { from: cut.to, to: cut.from }
+  expected: List<Line> = if cut == reversed {
+    []
+  } else if cut.from < cut.to {
+    [cut]
+  } else {
+    [reversed]
+  }
+
+  expect merge([cut, reversed]) == expected
+}
+
+// Whether the point, in microns, is on the line.
+fn touches(cut: Line, x: Int, y: Int) -> Bool {
+  (ax, ay) = (cut.from.x.units - x, cut.from.y.units - y)
+  (bx, by) = (cut.to.x.units - x, cut.to.y.units - y)
+  ax * by == ay * bx and ax * bx + ay * by <= 0
+}
+
+test "each stretch of a grid is cut once if it was drawn, and otherwise never" (
+  grid: List<GridLine>,
+) {
+  drawn = grid.map(each => each.scaled(0.001))
+  merged = merge(drawn)
+  points = List.filled_by(25, i => (i / 5 - 2, i % 5 - 2))
+  for at, (x1, y1) in points {
+    for (x2, y2) in points[..at] {
+      if (x2 - x1).gcd(y2 - y1) != 1 { continue }
+      times_drawn = drawn.count(cut => touches(cut, x1, y1) and touches(cut, x2, y2))
+      expect merged.count(cut => touches(cut, x1, y1) and touches(cut, x2, y2))
+        == min(times_drawn, 1)
+    }
+  }
+}
