@@ -1,5 +1,6 @@
-// Merges straight cuts that lie exactly along one another, in any direction.
+// Merges straight cuts that lie along one another, in any direction.
 import ./geometry { Line, Mm, Point }
+import ./near_overlaps
 import ./spans { Span }
 
 // An endless line, as the points (x, y) + n * (step_x, step_y) in microns. Each line has only one
@@ -12,6 +13,13 @@ Track is Ordered
 // Returns lines that cut everything that these do, but nothing twice. A line of no length cuts
 // nothing.
 pub fn merge(lines: [Line]) -> List<Line> {
+  // The first merge makes the result independent of how the lines were ordered, divided or
+  // repeated. The last is needed because trimming can move the end of a line.
+  merge_exact(near_overlaps.trim(merge_exact(lines)))
+}
+
+// Joins the lines that are exactly in line, and overlap or touch.
+fn merge_exact(lines: [Line]) -> List<Line> {
   spans.merge(lines.filter(line => line.from != line.to).map(span_of)).map(line_of)
 }
 

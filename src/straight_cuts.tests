@@ -7,7 +7,7 @@ test "lines that overlap or touch become one, whichever way they were drawn" {
 }
 
 test "lines that cross, run side by side or leave a gap are all kept" {
-  other = each(line(5, -5, 5, 5), line(0, 0.001, 10, 0.001), line(10.001, 0, 20, 0))
+  other = each(line(5, -5, 5, 5), line(0, 0.006, 10, 0.006), line(10.001, 0, 20, 0))
   expect merge([line(0, 0, 10, 0), other]).size == 2
 }
 
@@ -17,6 +17,7 @@ test "two squares share their common side" {
 }
 
 expect merge([line(1, 1, 1, 1)]) == []
+expect merge([line(0, 0, 10, 0), line(0, 0.001, 10, 0.001)]) == [line(0, 0, 10, 0)]
 
 test "any line merges with its reverse" (cut: Line) {
   reversed = Line { from: cut.to, to: cut.from }
@@ -42,7 +43,7 @@ test "each stretch of a grid is cut once if it was drawn, and otherwise never" (
   grid: List<GridLine>,
 ) {
   drawn = grid.map(each => each.scaled(0.001))
-  merged = merge(drawn)
+  merged = merge_exact(drawn)
   points = List.filled_by(25, i => (i / 5 - 2, i % 5 - 2))
   for at, (x1, y1) in points {
     for (x2, y2) in points[..at] {
@@ -52,4 +53,9 @@ test "each stretch of a grid is cut once if it was drawn, and otherwise never" (
         == min(times_drawn, 1)
     }
   }
+}
+
+test "trimming leaves lines that are clearly apart alone" (grid: List<GridLine>) {
+  drawn = grid.map(each => each.scaled(0.1))
+  expect merge(drawn) == merge_exact(drawn)
 }

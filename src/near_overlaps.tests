@@ -1,0 +1,47 @@
+import ./geometry { Angle, Mm, direction }
+import ./samples { GridLine, line }
+
+test "a cut along a slanted line is removed, though its ends were rounded" {
+  expect trim([line(10, 3.333, 20, 6.667), line(0, 0, 30, 10)]) == [line(0, 0, 30, 10)]
+}
+
+test "the part that sticks out carries on from the longer line's end" {
+  expect trim([line(0, 0, 30, 10), line(40, 13.333, 20, 6.667)])
+    == [line(0, 0, 30, 10), line(30, 10, 40, 13.333)]
+}
+
+test "a cut that's beside a line, crosses it or leaves it is kept" {
+  other =
+    each(line(1, 0.006, 9, 0.006), line(1, -0.01, 9, 0.01), line(0, 0, 9, 0.01), line(5, 0, 5, 1))
+  expect trim([line(0, 0, 10, 0), other]) == [line(0, 0, 10, 0), other]
+}
+
+test "lines that are smaller than the tolerance are handled" (grid: List<GridLine>) {
+  expect trim(grid.map(each => each.scaled(0.002))).all(cut => cut.from != cut.to)
+}
+
+type Mark = Int where 0 <= it <= 40
+
+fn rounded_point(angle: Angle, mark: Mark) -> Point {
+  exact = direction(angle).scale(10.0 * F64(mark))
+  Point(rounded(exact.x + 0.1234), rounded(exact.y - 7.6545))
+}
+
+fn rounded(exact: F64) -> Mm { Mm.from_float(exact, :half_even) else panic("it's in range") }
+
+test "cuts along any slant add up to the length that they cover" (
+  angle: Angle,
+  marks: List<(Mark, Mark)>,
+) {
+  drawn = marks.map(((from, to)) => Line {
+    from: rounded_point(angle, from),
+    to: rounded_point(angle, to),
+  })
+
+  var covered = 0.0
+  for mark in 0..40 {
+    if marks.any(((from, to)) => min(from, to) <= mark < max(from, to)) { covered += 10.0 }
+  }
+
+  expect (trim(drawn).sum(cut => cut.length()) - covered).abs() < 0.05
+}
