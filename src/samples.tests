@@ -1,5 +1,6 @@
 // Values that several modules' tests share.
-import ./geometry { Coordinate, Line, Mm, Point }
+import ./geometry { Coordinate, Dimensions, Line, Mm, Point }
+import ./makerspace { CutSettings, EngraveSettings, Material, Space }
 
 pub fn line(x1: Coordinate, y1: Coordinate, x2: Coordinate, y2: Coordinate) -> Line {
   Line { from: Point(x1, y1), to: Point(x2, y2) }
@@ -20,4 +21,30 @@ pub data GridLine { x1: Cell, y1: Cell, x2: Cell, y2: Cell }
 
 pub fn GridLine.scaled(self, unit: Mm) -> Line {
   line(unit * @x1, unit * @y1, unit * @x2, unit * @y2)
+}
+
+// Its round numbers make times easy to work out by hand.
+pub fn sample_space() -> Space {
+  through = CutSettings { speed: 10, power: 100 }
+  plywood = Material {
+    sheet: Dimensions { width: 600, height: 300 },
+    sheet_price: 18,
+    cut: Map.of_pairs([
+      ("through", through),
+      ("outline", through),
+      ("twice", CutSettings { ..through, passes: 2 }),
+      ("score", CutSettings { speed: 50, power: 20 }),
+    ]),
+    engrave: Map.of_pairs([("fill", EngraveSettings { speed: 100, power: 50, line_spacing: 0.1 })]),
+  }
+
+  Space {
+    bed: Dimensions { width: 600, height: 400 },
+    travel_speed: 100,
+    acceleration: 1000,
+    sheet_margin: 5,
+    price_per_minute: 0.5,
+    tube_wear_per_hour: 3.6,
+    materials: Map.of_pairs([("plywood", plywood)]),
+  }
 }
