@@ -1,0 +1,79 @@
+// Charges for the portion of a sheet that a drawing uses up.
+import json { Json }
+import ./geometry { Bounds, Dimensions, Mm }
+import ./makerspace { Margin, Material, Money, Price }
+
+type Side = Mm where 0 <= it <= 1_000_000
+
+pub data Piece is Json { width: Side, height: Side }
+pub data Portion { piece: Piece, cost: Price }
+
+// The sheet is laid whichever way round uses less of it. Returns none if the drawing won't fit.
+pub fn portion(drawing: Bounds, material: Material, margin: Margin) -> Portion? {
+  claim (result is not none) == fits_either_way(drawing, material.sheet)
+  claim if result is some(used) { is_fair(used.cost, drawing, material, margin) }
+
+  sheet = material.sheet
+  upright = piece_of(sheet, drawing, margin)
+  turned = piece_of(Dimensions { width: sheet.height, height: sheet.width }, drawing, margin)
+  var piece = try (upright else turned)
+  if turned is some(other) and other.area() < piece.area() { piece = other }
+
+  spec (width, height) = (drawing.width().units, drawing.height().units)
+  spec price = material.sheet_price.units
+  proof larger_costs_more(price, width, height, piece.width.units, piece.height.units)
+  proof larger_costs_more(
+    price,
+    piece.width.units,
+    piece.height.units,
+    width + 2 * margin.units,
+    height + 2 * margin.units,
+  )
+
+  cost = share(material.sheet_price, piece.area(), sheet.width.units * sheet.height.units)
+  Portion { piece, cost }
+}
+
+pub spec fn fits_either_way(drawing: Bounds, sheet: Dimensions) -> Bool {
+  max(drawing.width(), drawing.height()) <= max(sheet.width, sheet.height)
+    and min(drawing.width(), drawing.height()) <= min(sheet.width, sheet.height)
+}
+
+// The cost pays for the drawing's rectangle. It's never more than a sheet's price, and is less than
+// a cent over that of the rectangle with its margins.
+pub spec fn is_fair(cost: Money, drawing: Bounds, material: Material, margin: Mm) -> Bool {
+  price = material.sheet_price.units
+  whole = material.sheet.width.units * material.sheet.height.units
+  (width, height) = (drawing.width().units, drawing.height().units)
+  with_margins = (width + 2 * margin.units) * (height + 2 * margin.units)
+  cost.units <= price
+    and cost.units * whole >= price * (width * height)
+    and (cost.units - 1) * whole < price * with_margins
+}
+
+// The margins stop at the sheet's edges.
+fn piece_of(sheet: Dimensions, drawing: Bounds, margin: Margin) -> Piece? {
+  if not drawing.fits(sheet) { return none }
+  Piece {
+    width: min(drawing.width() + margin * 2, sheet.width),
+    height: min(drawing.height() + margin * 2, sheet.height),
+  }
+}
+
+fn Piece.area(self) -> Int { @width.units * @height.units }
+
+// Rounds up to a cent.
+fn share(price: Price, part: Int, whole: Int) -> Price {
+  require 0 <= part <= whole, whole > 0
+
+  claim result <= price
+  claim (result.units - 1) * whole < price.units * part <= result.units * whole
+
+  Money.units(Int((i128(price.units) * part + whole - 1) / whole))
+}
+
+proof fn larger_costs_more(price: Int, width: Int, height: Int, wider: Int, higher: Int) {
+  require price >= 0, 0 <= width <= wider, 0 <= height <= higher
+
+  claim price * (width * height) <= price * (wider * higher)
+}
