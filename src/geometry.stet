@@ -91,6 +91,10 @@ pub fn Bounds.width(self) -> Mm { @right - @left }
 
 pub fn Bounds.height(self) -> Mm { @top - @bottom }
 
+// Returns a point's position from the lower left corner. The subtraction is exact, so the result
+// doesn't depend on where the drawing is on the page.
+pub fn Bounds.locate(self, x: Reach, y: Reach) -> Vector { vec2(F64(x - @left), F64(y - @bottom)) }
+
 pub fn Bounds.union(self, other: Bounds) -> Bounds {
   Bounds {
     left: min(@left, other.left),

@@ -1,0 +1,110 @@
+// Chooses an order for cuts that share their settings, and times them.
+import vectors { vec2 }
+import ./geometry { Arc, Bounds, Line, Vector, direction }
+import ./makerspace { CutSettings }
+import ./motion { Head, Move }
+import ./point_index { PointIndex }
+
+// Ends within this many millimeters are one path. An arc's end is seldom exactly on a micron.
+const joining_distance = 0.02
+
+// `cutting` is the time at the set speed, and `cornering` is what's lost by going slower. They
+// cover all the passes, but `length` is for one.
+pub data Estimate { length: F64, cutting: F64, cornering: F64 }
+
+// A line or an arc as the head follows it. A line's radius is infinite.
+type Stroke { start: Tip, end: Tip, length: F64, radius: F64 = F64.infinity() }
+type Tip { position: Vector, heading: Vector }
+
+// The lines and arcs should have no duplicates. Travel is added to the head's own time.
+pub fn estimate(
+  edit head: Head,
+  lines: [Line],
+  arcs: [Arc],
+  settings: CutSettings,
+  drawing: Bounds,
+) -> Estimate {
+  // Sorting makes ties in the route fall the same way wherever the drawing is.
+  straight = lines.sorted_by(line => (line.from, line.to)).map(line => line_stroke(line, drawing))
+  strokes = route(straight + arcs.map(arc => arc_stroke(arc, drawing)), head.position)
+  speed = F64(settings.speed)
+
+  var moves = strokes.map(stroke => stroke.move(speed, head.acceleration)), hops_time = 0.0
+  for at in 1..strokes.size {
+    (end, start) = (strokes[at - 1].end, strokes[at].start)
+    if (start.position - end.position).length() <= joining_distance {
+      moves[at].corner_speed = corner_speed(end.heading, start.heading, speed)
+    } else {
+      hops_time += head.hop_time(end.position, start.position)
+    }
+  }
+
+  if strokes.first() is some(first) and strokes.last() is some(last) {
+    head.visit(first.start.position, last.end.position, settings.passes, hops_time)
+  }
+
+  length = strokes.sum(stroke => stroke.length)
+  passes = F64(settings.passes)
+  cutting = length / speed
+
+  // If next to nothing is lost, rounding could make the difference negative.
+  cornering = max(motion.path_time(moves, head.acceleration) - cutting, 0.0)
+  Estimate { length, cutting: cutting * passes, cornering: cornering * passes }
+}
+
+// The head keeps the part of its speed that points the new way, so it stops for a right angle.
+fn corner_speed(before: Vector, after: Vector, speed: F64) -> F64 {
+  speed * max(before.dot(after), 0.0)
+}
+
+// Always goes next to the nearest end of a stroke that hasn't been cut.
+fn route(strokes: [Stroke], from: Vector) -> List<Stroke> {
+  var tips = PointIndex(strokes.flat_map(stroke => [stroke.start.position, stroke.end.position]))
+  var ordered = List<Stroke>(), position = from
+  while tips.nearest(position) is some(tip) {
+    at = tip / 2
+    tips.remove(2 * at)
+    tips.remove(2 * at + 1)
+    stroke = if tip % 2 == 0 { strokes[at] } else { strokes[at].reversed() }
+    ordered.push(stroke)
+    position = stroke.end.position
+  }
+
+  ordered
+}
+
+fn line_stroke(line: Line, drawing: Bounds) -> Stroke {
+  (from, to) = (drawing.locate(line.from.x, line.from.y), drawing.locate(line.to.x, line.to.y))
+  heading = (to - from).normalize_or_zero()
+  Stroke {
+    start: Tip { position: from, heading },
+    end: Tip { position: to, heading },
+    length: (to - from).length(),
+  }
+}
+
+fn arc_stroke(arc: Arc, drawing: Bounds) -> Stroke {
+  center = drawing.locate(arc.center.x, arc.center.y)
+  Stroke {
+    start: arc_tip(arc, center, direction(arc.start)),
+    end: arc_tip(arc, center, direction(arc.start + arc.sweep)),
+    length: arc.length(),
+    radius: F64(arc.radius),
+  }
+}
+
+fn arc_tip(arc: Arc, center: Vector, outward: Vector) -> Tip {
+  heading = vec2(-outward.y, outward.x).scale(F64(arc.sweep).sign())
+  Tip { position: center + outward.scale(F64(arc.radius)), heading }
+}
+
+// Turning takes acceleration too, so a tight arc limits the speed.
+fn Stroke.move(self, speed: F64, acceleration: F64) -> Move {
+  Move { length: @length, top_speed: min(speed, (acceleration * @radius).sqrt()) }
+}
+
+fn Stroke.reversed(self) -> Stroke {
+  Stroke { ..self, start: @end.reversed(), end: @start.reversed() }
+}
+
+fn Tip.reversed(self) -> Tip { Tip { ..self, heading: -@heading } }
