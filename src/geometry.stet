@@ -24,6 +24,9 @@ pub data Line is Json { from: Point, to: Point }
 // A negative sweep goes the other way round. The defaults make a whole circle.
 pub data Arc is Json { center: Point, radius: Length, start: Angle = 0, sweep: Angle = 360 }
 
+// The corners of an area, in order. Where it crosses itself, it's filled by the even-odd rule.
+pub type Outline = List<Point> where it.size >= 3, "needs at least 3 points"
+
 pub data Dimensions is Json { width: Length, height: Length }
 
 // An upright rectangle around something.
@@ -106,4 +109,33 @@ pub fn Bounds.union(self, other: Bounds) -> Bounds {
 
 pub fn Bounds.fits(self, room: Dimensions) -> Bool {
   @width() <= room.width and @height() <= room.height
+}
+
+pub spec fn holds(outer: Bounds, inner: Bounds) -> Bool {
+  outer.left <= inner.left
+    and outer.bottom <= inner.bottom
+    and inner.right <= outer.right
+    and inner.top <= outer.top
+}
+
+// Whether `outer` holds all the parts, and each of its sides touches one.
+pub spec fn is_snug(outer: Bounds, parts: [Bounds]) -> Bool {
+  every part in parts { holds(outer, part) }
+    and any part in parts { part.left == outer.left }
+    and any part in parts { part.bottom == outer.bottom }
+    and any part in parts { part.right == outer.right }
+    and any part in parts { part.top == outer.top }
+}
+
+pub fn bounds_around(parts: [Bounds]) -> Bounds? {
+  claim (result is none) == parts.is_empty()
+  claim if result is some(outer) { is_snug(outer, parts) }
+
+  var bounds = try parts.first()
+  for part in parts { bounds = bounds.union(part) }
+  bounds
+}
+
+pub fn outline_bounds(outline: Outline) -> Bounds {
+  bounds_around(outline.map(point => point.bounds())) else panic("an outline has points")
 }
