@@ -139,3 +139,7 @@ pub fn bounds_around(parts: [Bounds]) -> Bounds? {
 pub fn outline_bounds(outline: Outline) -> Bounds {
   bounds_around(outline.map(point => point.bounds())) else panic("an outline has points")
 }
+
+pub fn size_text(width: Mm, height: Mm) -> Text {
+  "{width.text().without_trailing_zeros()} x {height.text().without_trailing_zeros()} mm"
+}

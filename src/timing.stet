@@ -1,0 +1,126 @@
+// Estimates a whole job: the engraving, then the cuts without their duplicates, then the way home.
+import json { Json }
+import ./billing { JobSeconds, Seconds }
+import ./curved_cuts
+import ./cutting
+import ./drawings { Drawing }
+import ./engraving
+import ./geometry { Arc, Bounds, Line, Mm, Outline, outline_bounds }
+import ./makerspace { CutSettings, EngraveSettings, Material, Power, Space }
+import ./motion { Head }
+import ./refusals { Refusal }
+import ./straight_cuts
+
+// `full_power` isn't part of the total. It's the time with the beam on, weighted by its power.
+pub data Times is Json {
+  cutting: JobSeconds,
+  cornering: JobSeconds,
+  travel: JobSeconds,
+  engraving: JobSeconds,
+  total: JobSeconds,
+  full_power: JobSeconds,
+}
+
+// The length of the cuts in one pass, before and after duplicates are removed.
+pub data CutLengths is Json { drawn: Mm, charged: Mm }
+pub data Estimate { seconds: Times, cut_length: CutLengths }
+
+type Paths { lines: List<Line> = [], arcs: List<Arc> = [] }
+
+// Running totals, in seconds and millimeters, that haven't been rounded.
+type Tally {
+  head: Head,
+  cutting: F64 = 0.0,
+  cornering: F64 = 0.0,
+  engraving: F64 = 0.0,
+  full_power: F64 = 0.0,
+  drawn_length: F64 = 0.0,
+  charged_length: F64 = 0.0,
+}
+
+pub fn estimate(space: Space, material: Material, drawing: Drawing, bounds: Bounds) -> Estimate {
+  (areas, cuts) = (areas_in_order(drawing, material), cuts_by_settings(drawing, material))
+  var tally = Tally { head: Head(space) }
+  for (outline, settings) in areas { tally.engrave(outline, settings, bounds) }
+
+  // The fastest go first, so that a part is scored before it's cut loose.
+  for settings in cuts.keys().sorted().reversed() { tally.cut(cuts[settings], settings, bounds) }
+  tally.head.go_home()
+
+  if tally.full_power == 0.0 { fail Refusal.nothing_to_do }
+  Estimate {
+    seconds: tally.times() else fail Refusal.too_long,
+    cut_length: CutLengths {
+      drawn: to_mm(tally.drawn_length),
+      charged: to_mm(tally.charged_length),
+    },
+  }
+}
+
+// Areas are engraved from the bottom up, whatever order they were drawn in.
+fn areas_in_order(drawing: Drawing, material: Material) -> List<(Outline, EngraveSettings)> {
+  var areas = List<(Outline, EngraveSettings)>()
+  for area in drawing.engrave {
+    settings =
+      material.engrave.get(area.setting) else fail Refusal.unknown_engrave_setting(area.setting)
+    areas.push((area.outline, settings))
+  }
+
+  areas.sorted_by(((outline, settings)) => {
+    bounds = outline_bounds(outline)
+    (bounds.bottom, bounds.left, bounds.top, bounds.right, settings)
+  })
+}
+
+// Layers are grouped by their settings' values, since two names may stand for the same ones.
+fn cuts_by_settings(drawing: Drawing, material: Material) -> Map<CutSettings, Paths> {
+  var groups = Map<CutSettings, Paths>()
+  for layer in drawing.cut {
+    settings = material.cut.get(layer.setting) else fail Refusal.unknown_cut_setting(layer.setting)
+    edit paths = groups.get_or_insert(settings, Paths {})
+    paths.lines.extend(layer.lines)
+    paths.arcs.extend(layer.arcs)
+  }
+
+  groups
+}
+
+fn Tally.engrave(edit self, outline: Outline, settings: EngraveSettings, bounds: Bounds) {
+  found = engraving.estimate(edit @head, outline, settings, bounds)
+  @engraving += found.sweeping
+  @burn(found.burning, settings.power)
+}
+
+fn Tally.cut(edit self, drawn: Paths, settings: CutSettings, bounds: Bounds) {
+  (lines, arcs) = (straight_cuts.merge(drawn.lines), curved_cuts.merge(drawn.arcs))
+  found = cutting.estimate(edit @head, lines, arcs, settings, bounds)
+  @cutting += found.cutting
+  @cornering += found.cornering
+  @burn(found.cutting + found.cornering, settings.power)
+  @drawn_length += drawn.lines.sum(line => line.length()) + drawn.arcs.sum(arc => arc.length())
+  @charged_length += found.length
+}
+
+fn Tally.burn(edit self, seconds: F64, power: Power) { @full_power += seconds * F64(power) / 100.0 }
+
+// Each part is rounded before they're added, so that the total is the sum of what's shown.
+fn Tally.times(self) -> Times? {
+  (cuts, corners) = (try to_seconds(@cutting), try to_seconds(@cornering))
+  (travel, sweeps) = (try to_seconds(@head.travel_time), try to_seconds(@engraving))
+  Times {
+    cutting: cuts,
+    cornering: corners,
+    travel,
+    engraving: sweeps,
+    total: try JobSeconds.of(cuts + corners + travel + sweeps),
+    full_power: try to_seconds(@full_power),
+  }
+}
+
+fn to_seconds(exact: F64) -> JobSeconds? {
+  JobSeconds.of(try Seconds.from_float(exact, :half_even))
+}
+
+fn to_mm(exact: F64) -> Mm {
+  Mm.from_float(exact, :half_even) else panic("it would take over a billion of the longest cuts")
+}
