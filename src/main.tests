@@ -1,0 +1,60 @@
+import server/scenarios { CommandResult, run_command, write_file }
+
+const demo_space: Str = embed "../demo/space.json"
+const demo_drawing: Str = embed "../demo/coasters.json"
+const demo_receipt: Str = embed "../demo/coasters.txt"
+
+fn with_demo(scene: fn()) {
+  scenarios.run(
+    main,
+    autostart: false,
+    files: [("space", demo_space), ("coasters", demo_drawing)],
+    scene,
+  )
+}
+
+fn failure(exit_code: u8, message: Str) -> CommandResult {
+  CommandResult { exit_code, stderr: "laser-quote: {message}\n" }
+}
+
+test "the demo prints an itemized quote" with scenarios {
+  with_demo(() => {
+    expect run_command("space coasters plywood-3mm --free-minutes 2")
+      == CommandResult { stdout: demo_receipt }
+  })
+}
+
+test "--json prints the library's quote" with scenarios {
+  expected =
+    laser.quote(json.decode<Space>(demo_space), json.decode<Drawing>(demo_drawing), "acrylic-6mm")
+  with_demo(() => {
+    expect json.try_decode<laser.Quote>(run_command("space coasters acrylic-6mm --json").stdout)
+      == expected
+  })
+}
+
+test "a job that gets no quote exits with 1" with scenarios {
+  with_demo(() => {
+    write_file(
+      "disc",
+      `{"cut": [{"setting": "through", "arcs": [{"center": [0, 0], "radius": 200.25}]}]}`,
+    )
+    expect run_command("space coasters pvc")
+      == failure(1, `no quote: "pvc" isn't an approved material`)
+    expect run_command("space disc plywood-3mm")
+      == failure(1, "no quote: the drawing is 400.5 x 400.5 mm, but the bed is 600 x 400 mm")
+  })
+}
+
+test "input that can't be used exits with 2" with scenarios {
+  with_demo(() => {
+    write_file("typo", `{"cuts": []}`)
+    write_file("stopped", demo_space.replace(`"speed": 15`, `"speed": 0`))
+    expect run_command("space lost plywood-3mm") == failure(2, `"lost": no such file or folder`)
+    expect run_command("space typo plywood-3mm")
+      == failure(2, "in the drawing: line 1: cuts isn't allowed here. Did you mean cut?")
+    expect run_command("space coasters plywood-3mm --free-minutes -1")
+      == failure(2, "--free-minutes must be at least 0 (see --help)")
+    expect run_command("stopped coasters plywood-3mm").exit_code == 2
+  })
+}
