@@ -1,6 +1,6 @@
 // What a member supplies.
 import json { Json }
-import ./geometry { Arc, Bounds, Line, Outline, bounds_around }
+import ./geometry { Arc, Bounds, Line, Outline, Point, bounds_around, holds }
 
 // Each `setting` names one of the material's settings.
 pub data CutLayer { setting: Text, lines: List<Line> = [], arcs: List<Arc> = [] }
@@ -9,8 +9,33 @@ pub data Drawing is Json { cut: List<CutLayer> = [], engrave: List<Area> = [] }
 
 // Returns the rectangle around everything that's drawn, or none if nothing is.
 pub fn Drawing.bounds(self) -> Bounds? {
+  claim every part: Bounds {
+    if @has_part(part) { result is some(outer) and holds(outer, part) }
+  }
+
+  claim if result is some(outer) {
+    any part: Bounds { @has_part(part) and part.left == outer.left }
+      and any part: Bounds { @has_part(part) and part.bottom == outer.bottom }
+      and any part: Bounds { @has_part(part) and part.right == outer.right }
+      and any part: Bounds { @has_part(part) and part.top == outer.top }
+  }
+
   lines = @cut.flat_map(layer => layer.lines.map(line => line.bounds()))
   arcs = @cut.flat_map(layer => layer.arcs.map(arc => arc.bounds()))
   corners = @engrave.flat_map(area => area.outline.map(point => point.bounds()))
   bounds_around(lines + arcs + corners)
+}
+
+// Whether `part` is the bounds of a line, an arc or an area's corner.
+pub spec fn Drawing.has_part(self, part: Bounds) -> Bool {
+  @cut.any(layer => layer.lines.any(line => is_between(part, line.from, line.to)))
+    or @cut.any(layer => layer.arcs.any(arc => part == arc.bounds()))
+    or @engrave.any(area => area.outline.any(corner => is_between(part, corner, corner)))
+}
+
+spec fn is_between(part: Bounds, a: Point, b: Point) -> Bool {
+  part.left == min(a.x, b.x)
+    and part.right == max(a.x, b.x)
+    and part.bottom == min(a.y, b.y)
+    and part.top == max(a.y, b.y)
 }

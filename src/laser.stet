@@ -2,6 +2,7 @@
 import json { Json }
 import ./billing { Allowance, Cost, Minutes, Usage }
 import ./drawings { Drawing }
+import ./geometry { Bounds }
 import ./makerspace { Space }
 import ./refusals { Refusal }
 import ./sheet { Piece }
@@ -20,6 +21,42 @@ pub data Quote is Json {
 // should save the quote's `minutes.free_left`.
 pub fn quote(space: Space, drawing: Drawing, material: Str, free_minutes: Allowance = 0) -> Quote
     fails Refusal {
+  claim if space.materials.has(material) {
+    never fails :unapproved_material(_)
+  } else {
+    fails :unapproved_material(_)
+  }
+
+  // No two parts of a quoted drawing are further apart than the bed allows.
+  claim if succeeds {
+    every a: Bounds, b: Bounds {
+      if drawing.has_part(a) and drawing.has_part(b) {
+        a.right - b.left <= space.bed.width and a.top - b.bottom <= space.bed.height
+      }
+    }
+  }
+
+  claim if fails :larger_than_bed(_, _) {
+    drawing.bounds() is some(outer)
+      and (outer.right - outer.left > space.bed.width
+        or outer.top - outer.bottom > space.bed.height)
+  }
+
+  claim if succeeds { timing.adds_up(result.seconds) }
+  claim if succeeds {
+    billing.is_split_fairly(result.minutes, result.seconds.total, free_minutes)
+  }
+
+  claim if succeeds {
+    result.cost.machine_time == space.price_per_minute * result.minutes.paid
+  }
+
+  claim if succeeds { billing.adds_up(result.cost) }
+  claim if succeeds {
+    drawing.bounds() is some(outer)
+      and sheet.is_fair(result.cost.sheet, outer, space.materials[material], space.sheet_margin)
+  }
+
   stock = space.materials.get(material) else fail Refusal.unapproved_material(material)
   bounds = drawing.bounds() else fail Refusal.nothing_to_do
   if not bounds.fits(space.bed) { fail Refusal.larger_than_bed(bounds, space.bed) }

@@ -39,6 +39,8 @@ type Tally {
 }
 
 pub fn estimate(space: Space, material: Material, drawing: Drawing, bounds: Bounds) -> Estimate {
+  claim if succeeds { adds_up(result.seconds) }
+
   (areas, cuts) = (areas_in_order(drawing, material), cuts_by_settings(drawing, material))
   var tally = Tally { head: Head(space) }
   for (outline, settings) in areas { tally.engrave(outline, settings, bounds) }
@@ -55,6 +57,10 @@ pub fn estimate(space: Space, material: Material, drawing: Drawing, bounds: Boun
       charged: to_mm(tally.charged_length),
     },
   }
+}
+
+pub spec fn adds_up(times: Times) -> Bool {
+  times.total == times.cutting + times.cornering + times.travel + times.engraving
 }
 
 // Areas are engraved from the bottom up, whatever order they were drawn in.
