@@ -1,4 +1,6 @@
 // Merges straight cuts that lie along one another, in any direction.
+part proofs/straight_cuts
+
 import ./geometry { Line, Mm, Point }
 import ./near_overlaps
 import ./spans { Span }
@@ -13,6 +15,8 @@ Track is Ordered
 // Returns lines that cut everything that these do, but nothing twice. A line of no length cuts
 // nothing.
 pub fn merge(lines: [Line]) -> List<Line> {
+  claim has_no_overlap(result)
+
   // The first merge makes the result independent of how the lines were ordered, divided or
   // repeated. The last is needed because trimming can move the end of a line.
   merge_exact(near_overlaps.trim(merge_exact(lines)))
@@ -20,16 +24,81 @@ pub fn merge(lines: [Line]) -> List<Line> {
 
 // Joins the lines that are exactly in line, and overlap or touch.
 fn merge_exact(lines: [Line]) -> List<Line> {
-  spans.merge(lines.filter(line => line.from != line.to).map(span_of)).map(line_of)
+  claim has_no_overlap(result)
+  claim every p: Point, q: Point {
+    if are_neighbors(p, q) { is_cut(p, q, result) == is_cut(p, q, lines) }
+  }
+
+  drawn = lines.filter(line => line.from != line.to)
+  drawn_spans = drawn.map(span_of)
+  merged_spans = spans.merge(drawn_spans)
+  merged = merged_spans.map(line_of)
+
+  prove all_match(drawn_spans, drawn)
+  prove every span in merged_spans { is_canonical(span.track) } by {
+    prove spans.covers(span, span.track, span.from)
+  }
+
+  prove all_match(merged_spans, merged)
+  proof apart_spans_never_overlap(merged_spans, merged)
+  prove every p: Point, q: Point {
+    if are_neighbors(p, q) { is_cut(p, q, merged) == is_cut(p, q, lines) }
+  } by {
+    neighbors_are_coprime(p, q)
+    stays_cut(drawn_spans, drawn, merged_spans, merged, p, q)
+    stays_cut(merged_spans, merged, drawn_spans, drawn, p, q)
+    prove is_cut(p, q, drawn) == is_cut(p, q, lines)
+  }
+
+  merged
+}
+
+spec fn is_on(point: Point, line: Line) -> Bool {
+  (from, to) = (line.from, line.to)
+  (point.x.units - from.x.units) * (to.y.units - from.y.units)
+      == (point.y.units - from.y.units) * (to.x.units - from.x.units)
+    and min(from.x, to.x) <= point.x <= max(from.x, to.x)
+    and min(from.y, to.y) <= point.y <= max(from.y, to.y)
+}
+
+// Whether the line includes the whole stretch from p to q.
+spec fn includes(line: Line, p: Point, q: Point) -> Bool {
+  p != q and is_on(p, line) and is_on(q, line)
+}
+
+spec fn is_cut(p: Point, q: Point, lines: [Line]) -> Bool {
+  lines.any(line => includes(line, p, q))
+}
+
+pub spec fn has_no_overlap(lines: [Line]) -> Bool {
+  every j in 0..lines.size {
+    every i in 0..j { not overlap(lines[i], lines[j]) }
+  }
+}
+
+spec fn overlap(a: Line, b: Line) -> Bool {
+  any p: Point, q: Point { includes(a, p, q) and includes(b, p, q) }
+}
+
+// Whether no Point lies between these two. Every line is a chain of such stretches.
+spec fn are_neighbors(p: Point, q: Point) -> Bool {
+  every parts: Int {
+    if parts > 1 {
+      (q.x.units - p.x.units) % parts != 0 or (q.y.units - p.y.units) % parts != 0
+    }
+  }
 }
 
 fn span_of(line: Line) -> Span<Track> {
   require line.from != line.to
 
+  claim matches(result, line)
+
   (from, to) = if line.from < line.to { (line.from, line.to) } else { (line.to, line.from) }
   (run, rise) = (to.x.units - from.x.units, to.y.units - from.y.units)
   steps = run.gcd(rise)
   (step_x, step_y) = (run / steps, rise / steps)
+  proof reduced_is_coprime(run, rise, steps)
   first = if step_x > 0 { from.x.units.floor_div(step_x) } else { from.y.units }
   track = Track {
     step_x,
@@ -42,6 +111,8 @@ fn span_of(line: Line) -> Span<Track> {
 }
 
 fn line_of(span: Span<Track>) -> Line {
+  claim is_at(span.track, span.from, result.from) and is_at(span.track, span.to, result.to)
+
   Line { from: span.track.point_at(span.from), to: span.track.point_at(span.to) }
 }
 
