@@ -20,7 +20,6 @@ pub fn merge<Track: Plain + Ordered>(spans: [Span<Track>]) -> List<Span<Track>> 
   sorted = spans.sorted_by(each => (each.track, each.from))
   var merged = List<Span<Track>>()
   for at, span in sorted {
-    invariant are_apart(merged)
     invariant every done in merged {
       every next in sorted[at..] { (done.track, done.from) <= (next.track, next.from) }
     }

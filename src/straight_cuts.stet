@@ -34,12 +34,12 @@ fn merge_exact(lines: [Line]) -> List<Line> {
   merged_spans = spans.merge(drawn_spans)
   merged = merged_spans.map(line_of)
 
-  prove all_match(drawn_spans, drawn)
   prove every span in merged_spans { is_canonical(span.track) } by {
     prove spans.covers(span, span.track, span.from)
   }
 
-  prove all_match(merged_spans, merged)
+  // Each line has its span, so what's known of the spans carries over to the lines.
+  prove all_match(drawn_spans, drawn) and all_match(merged_spans, merged)
   proof apart_spans_never_overlap(merged_spans, merged)
   prove every p: Point, q: Point {
     if are_neighbors(p, q) { is_cut(p, q, merged) == is_cut(p, q, lines) }

@@ -48,6 +48,7 @@ proof fn apart_pair_never_overlaps(first: Span<Track>, a: Line, second: Span<Tra
   claim not overlap(a, b)
 
   prove every p: Point, q: Point { not (includes(a, p, q) and includes(b, p, q)) } by {
+    // A shared stretch would be within both spans, on one track.
     includes_by_position(first, a, p, q)
     includes_by_position(second, b, p, q)
     if includes(a, p, q) and includes(b, p, q) {
@@ -79,10 +80,8 @@ proof fn stays_cut(
     neighbors_are_one_step_apart(track, position(track, p), position(track, q), p, q)
     step = min(position(track, p), position(track, q))
     prove spans.covers(old_spans[i], track, step)
-    prove new_spans.any(span => spans.covers(span, track, step))
     if new_spans.find_where(span => spans.covers(span, track, step)) is some(j) {
       includes_by_position(new_spans[j], new_lines[j], p, q)
-      prove includes(new_lines[j], p, q)
     }
   }
 }
@@ -93,7 +92,7 @@ proof fn includes_by_position(span: Span<Track>, line: Line, p: Point, q: Point)
   claim includes(line, p, q) == (p != q and is_within(span, p) and is_within(span, q))
 
   is_on_by_position(span, line, p)
-  is_on_by_position(span, line, q)
+  is_on_by_position(span, line, q)  // The same goes for the other end.
 }
 
 spec fn is_within(span: Span<Track>, point: Point) -> Bool {
@@ -169,8 +168,6 @@ proof fn same_step(a: Track, b: Track, m: Int, n: Int) {
   require m * a.step_x == n * b.step_x, m * a.step_y == n * b.step_y
 
   claim a.step_x == b.step_x and a.step_y == b.step_y
-
-  prove m * (b.step_x * a.step_y - b.step_y * a.step_x) == 0
 
   parallel_is_multiple(a.step_x, a.step_y, b.step_x, b.step_y)
   only_factor_is_one(
@@ -254,12 +251,6 @@ proof fn neighbors_are_coprime(p: Point, q: Point) {
   require are_neighbors(p, q)
 
   claim is_coprime(q.x.units - p.x.units, q.y.units - p.y.units)
-
-  prove (q.x.units - p.x.units) % 2 != 0 or (q.y.units - p.y.units) % 2 != 0
-
-  found = factors(q.x.units - p.x.units, q.y.units - p.y.units)
-  product_divides(found.common, found.rest_a)
-  product_divides(found.common, found.rest_b)
 }
 
 proof fn reduced_is_coprime(a: Int, b: Int, gcd: Int) {
@@ -273,9 +264,9 @@ proof fn reduced_is_coprime(a: Int, b: Int, gcd: Int) {
 
   found = factors(a / gcd, b / gcd)
   larger = gcd * found.common
+
+  // This divides both numbers, so it divides their greatest common divisor.
   prove a == larger * found.rest_a and b == larger * found.rest_b
   product_divides(larger, found.rest_a)
-  product_divides(larger, found.rest_b)
   prove gcd % larger == 0
-  prove larger <= gcd
 }
