@@ -21,3 +21,19 @@ SPEC.md is silent on these. Each has the answer that the program gives today.
    while I have a free one left.
 6. I pay for at least the sheet that my drawing covers, and never for more than one sheet.
 7. The total is the sum of the items, and no item is negative.
+
+## Other rules
+- Two settings are the same if their speed, power and passes are, whatever they're called.
+- A straight cut overlaps a longer one if both its ends are within 0.005 mm of that one's line.
+- Arcs with the same center, radius and settings are merged too.
+- Names of materials and settings have to match exactly. A setting that the material lacks gets no
+  quote, and nor does a drawing that burns nothing.
+- A line or an arc of no length takes no time, but counts toward the drawing's size.
+- Areas are engraved first, from the bottom up. Cuts follow, fastest settings first. Each pass goes
+  over all the cuts that share its settings.
+- An outline that crosses itself is filled by the even-odd rule.
+- Each time is rounded to the nearest millisecond. The sheet and tube wear are rounded up to a cent.
+- Lengths, speeds and angles have at most 3 decimal places, and prices 2. More are refused, not
+  rounded, and so is an unknown JSON field.
+- So that the arithmetic is exact, coordinates and lengths are limited to a kilometer, prices to a
+  billion, and a job to a billion seconds.
