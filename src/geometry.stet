@@ -48,7 +48,20 @@ pub fn Point.vector(self) -> Vector { vec2(F64(@x), F64(@y)) }
 
 pub fn Point.bounds(self) -> Bounds { Bounds { left: @x, bottom: @y, right: @x, top: @y } }
 
-pub fn Line.length(self) -> F64 { (@to.vector() - @from.vector()).length() }
+// These measure a line in whole microns, so they don't depend on where it is on the page.
+pub fn Line.run(self) -> Int { @to.x.units - @from.x.units }
+
+pub fn Line.rise(self) -> Int { @to.y.units - @from.y.units }
+
+pub fn Line.squared_length(self) -> Int { @run() * @run() + @rise() * @rise() }
+
+// Returns how far along the line a point is, from 0 at its start to `squared_length` at its end.
+pub fn Line.position_of(self, point: Point) -> Int {
+  (point.x.units - @from.x.units) * @run() + (point.y.units - @from.y.units) * @rise()
+}
+
+// Returns the length in millimeters.
+pub fn Line.length(self) -> F64 { F64(@squared_length()).sqrt() / 1000.0 }
 
 pub fn Line.bounds(self) -> Bounds { @from.bounds().union(@to.bounds()) }
 

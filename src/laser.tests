@@ -1,7 +1,7 @@
 import ./drawings { Area, CutLayer }
 import ./geometry { Angle, Arc, Dimensions, Line, Mm, Point }
 import ./makerspace { Acceleration, CutSettings, Price, Speed }
-import ./samples { Cell, GridLine, line, rectangle, sample_space }
+import ./samples { Cell, GridLine, NearLine, line, moved, moved_point, rectangle, sample_space }
 
 fn cuts(lines: [Line], arcs: [Arc] = []) -> Drawing {
   Drawing { cut: [CutLayer { setting: "through", lines, arcs }] }
@@ -92,14 +92,12 @@ test "reordering, reversing, halving or repeating cuts changes only the drawn le
 
 fn drawing_at(origin: Point, lines: [Line], arcs: [(Cell, Cell, Angle, Angle)]) -> Drawing {
   cuts(
-    lines.map(cut => Line { from: cut.from.moved(origin), to: cut.to.moved(origin) }),
+    moved(lines, origin),
     arcs.map(((x, y, start, sweep)) => {
-      Arc { center: Point(Mm(25 * x), Mm(25 * y)).moved(origin), radius: 25, start, sweep }
+      Arc { center: moved_point(Point(Mm(25 * x), Mm(25 * y)), origin), radius: 25, start, sweep }
     }),
   )
 }
-
-fn Point.moved(self, offset: Point) -> Point { Point(@x + offset.x, @y + offset.y) }
 
 test "moving a drawing on the page doesn't change its quote" (
   grid: List<GridLine>,
@@ -111,6 +109,26 @@ test "moving a drawing on the page doesn't change its quote" (
   origin = Point(Mm.units(1001 * Int(x)), Mm.units(1001 * Int(y)))
   expect in_plywood(drawing_at(origin, lines, arcs))
     == in_plywood(drawing_at(Point(0, 0), lines, arcs))
+}
+
+test "cuts 0.005 mm apart are one, and 0.006 mm apart are two, anywhere on the page" {
+  (gap, charged) = each((Mm(0.005), Mm(100)), (Mm(-0.005), Mm(100)), (Mm(0.006), Mm(200)))
+  place = each(Mm(0), Mm(7), Mm(100.1), Mm(-333.333), Mm(999_899.9))
+  level = [line(0, 0, 100, 0), line(0, gap, 100, gap)]
+  upright = [line(0, 0, 0, 100), line(gap, 0, gap, 100)]
+  drawn = moved(each(level, upright), Point(place, place))
+  expect in_plywood(cuts(drawn)).cut_length == CutLengths { drawn: 200, charged }
+}
+
+test "moving cuts that are nearly in line doesn't change their quote" (
+  near: List<NearLine>,
+  rise: Cell,
+  x: i16,
+  y: i16,
+) {
+  lines = frame + near.map(each => each.along(20, Mm(7.501) * rise))
+  origin = Point(Mm.units(30_001 * Int(x)), Mm.units(30_001 * Int(y)))
+  expect in_plywood(cuts(moved(lines, origin))) == in_plywood(cuts(lines))
 }
 
 test "extreme shapes, speeds and prices are quoted or refused, with no panic" (

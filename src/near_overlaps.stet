@@ -1,25 +1,26 @@
 // Two cuts along one slanted line are seldom exactly in line once their ends have been rounded to
-// microns. This removes those overlaps.
-import ./geometry { Line, Point }
+// microns. This removes those overlaps. It decides in whole microns, so the answer doesn't depend
+// on where the cuts are on the page.
+import vectors { vec2 }
+import ./geometry { Line, Point, Vector }
 import ./point_index { PointIndex }
 
-// In millimeters. Rounding can put the end of a cut up to 3 microns to the side of a longer one
-// that it overlaps. A laser's beam is some 100 microns wide.
-const tolerance = 0.005
+// In microns. Rounding can put the end of a cut up to 3 microns to the side of a longer one that it
+// overlaps. A laser's beam is some 100 microns wide.
+const tolerance = 5
 
 // Returns the lines, less each part that runs along a longer line.
 pub fn trim(drawn: [Line]) -> List<Line> {
-  lines = drawn.filter(line => line.from != line.to).sorted_by(line => -line.length())
-  var shorter = PointIndex(lines.map(line => (line.from.vector() + line.to.vector()).scale(0.5)))
+  lines = drawn
+    .filter(line => line.from != line.to)
+    .sorted_by(line => (-line.squared_length(), line.from, line.to))
+  var shorter = PointIndex(lines.map(middle))
   var kept: List<Line?> = lines.map(line => some(line))
   for id, line in lines {
     if kept[id] is none { continue }
     shorter.remove(id)
-
-    // If a shorter line overlaps this one, its middle is within half a length of this one's ends.
-    (from, to) = (line.from.vector(), line.to.vector())
-    half = (to - from).scale(0.5)
-    for other in shorter.along(from - half, to + half, 2.0 * tolerance) {
+    for other in candidates(shorter, line) {
+      if not is_in_line(lines[other], line) { continue }
       kept[other] = uncovered(kept[other] else panic("only kept lines are indexed"), line)
       if kept[other] is none { shorter.remove(other) }
     }
@@ -28,22 +29,37 @@ pub fn trim(drawn: [Line]) -> List<Line> {
   kept.filter_map(line => line)
 }
 
-// Returns the part of `line` that `longer` doesn't cut, which can't be in two pieces.
-fn uncovered(line: Line, longer: Line) -> Line? {
-  from = position_along(longer, line.from) else return line
-  to = position_along(longer, line.to) else return line
-  (first, last) = if from <= to { (line.from, line.to) } else { (line.to, line.from) }
-  (low, high) = (min(from, to), max(from, to))
-  if high <= 0.0 or low >= 1.0 { return line }
-  if low < 0.0 { return Line { from: first, to: longer.from } }
-  if high > 1.0 { return Line { from: longer.to, to: last } }
-  none
+// In microns.
+fn middle(line: Line) -> Vector {
+  vec2(F64(line.from.x.units + line.to.x.units), F64(line.from.y.units + line.to.y.units))
+    .scale(0.5)
 }
 
-// Returns 0 at the line's start and 1 at its end, or none if the point is off to one side.
-fn position_along(line: Line, point: Point) -> F64? {
-  run = line.to.vector() - line.from.vector()
-  offset = point.vector() - line.from.vector()
-  if run.cross(offset).abs() > tolerance * run.length() { return none }
-  run.dot(offset) / run.dot(run)
+// If a shorter line overlaps this one, its middle is within half a length of this one's ends. The
+// search is wider than it has to be, so that its floats never decide anything.
+fn candidates(middles: PointIndex, line: Line) -> List<Int> {
+  run = vec2(F64(line.run()), F64(line.rise()))
+  middles.along(middle(line) - run, middle(line) + run, F64(2 * tolerance))
+}
+
+// Whether both ends of `line` are within the tolerance of the endless line through `longer`.
+fn is_in_line(line: Line, longer: Line) -> Bool {
+  [line.from, line.to].all(end => {
+    (x, y) = (end.x.units - longer.from.x.units, end.y.units - longer.from.y.units)
+
+    // This is the distance to one side, times the longer line's length.
+    across = i128(longer.run() * y - longer.rise() * x)
+    across * across <= i128(longer.squared_length()) * tolerance * tolerance
+  })
+}
+
+// Returns the part of `line` that `longer` doesn't cut, which can't be in two pieces.
+fn uncovered(line: Line, longer: Line) -> Line? {
+  (from, to) = (longer.position_of(line.from), longer.position_of(line.to))
+  (first, last) = if from <= to { (line.from, line.to) } else { (line.to, line.from) }
+  (low, high) = (min(from, to), max(from, to))
+  if high <= 0 or low >= longer.squared_length() { return line }
+  if low < 0 { return Line { from: first, to: longer.from } }
+  if high > longer.squared_length() { return Line { from: longer.to, to: last } }
+  none
 }

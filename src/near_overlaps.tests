@@ -1,5 +1,5 @@
 import ./geometry { Angle, Mm, direction }
-import ./samples { GridLine, line }
+import ./samples { GridLine, line, moved }
 
 test "a cut along a slanted line is removed, though its ends were rounded" {
   expect trim([line(10, 3.333, 20, 6.667), line(0, 0, 30, 10)]) == [line(0, 0, 30, 10)]
@@ -14,6 +14,19 @@ test "a cut that's beside a line, crosses it or leaves it is kept" {
   other =
     each(line(1, 0.006, 9, 0.006), line(1, -0.01, 9, 0.01), line(0, 0, 9, 0.01), line(5, 0, 5, 1))
   expect trim([line(0, 0, 10, 0), other]) == [line(0, 0, 10, 0), other]
+}
+
+test "the tolerance is measured at a right angle to a slanted line, anywhere on the page" {
+  // (0.003, 0.004) is exactly 0.005 mm to the side, and (0.002, 0.005) is 0.0052 mm.
+  (x, y, kept) = each((Mm(0.003), Mm(0.004), 1), (Mm(0.002), Mm(0.005), 2))
+  place = each(Mm(0), Mm(100.1), Mm(-999_899.9))
+  drawn = [line(0, 0, 80, -60), line(8 + x, y - 6, 40, -30)]
+  expect trim(moved(drawn, Point(place, place))).size == kept
+}
+
+test "the tolerance is exact on the longest lines" {
+  (y, kept) = each((Mm(0.005), 1), (Mm(0.006), 2))
+  expect trim([line(-1_000_000, 0, 1_000_000, 0), line(999_999, 0, 1_000_000, y)]).size == kept
 }
 
 test "lines that are smaller than the tolerance are handled" (grid: List<GridLine>) {

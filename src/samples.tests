@@ -15,12 +15,34 @@ pub fn rectangle(left: Mm, bottom: Mm, right: Mm, top: Mm) -> List<Line> {
   ]
 }
 
+pub fn moved_point(point: Point, offset: Point) -> Point {
+  Point(point.x + offset.x, point.y + offset.y)
+}
+
+pub fn moved(lines: [Line], offset: Point) -> List<Line> {
+  lines.map(cut => Line { from: moved_point(cut.from, offset), to: moved_point(cut.to, offset) })
+}
+
 // Generated lines are on a small grid, so that they often overlap.
 pub type Cell = Int where -2 <= it <= 2
 pub data GridLine { x1: Cell, y1: Cell, x2: Cell, y2: Cell }
 
 pub fn GridLine.scaled(self, unit: Mm) -> Line {
   line(unit * @x1, unit * @y1, unit * @x2, unit * @y2)
+}
+
+// These run along one slant, a few microns to either side, so they're often at the edge of being in
+// line. Many have the same length.
+pub type Nudge = Int where -6 <= it <= 6
+pub data NearLine { from: Cell, to: Cell, from_nudge: Nudge, to_nudge: Nudge }
+
+pub fn NearLine.along(self, run: Mm, rise: Mm) -> Line {
+  line(
+    run * @from,
+    rise * @from + Mm.units(@from_nudge),
+    run * @to,
+    rise * @to + Mm.units(@to_nudge),
+  )
 }
 
 // Its round numbers make times easy to work out by hand.
