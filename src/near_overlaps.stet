@@ -2,31 +2,42 @@
 // microns. This removes those overlaps. It decides in whole microns, so the answer doesn't depend
 // on where the cuts are on the page.
 import vectors { vec2 }
-import ./geometry { Line, Point, Vector }
+import ./geometry { Line, Mm, Point, Vector }
 import ./point_index { PointIndex }
 
 // In microns. Rounding can put the end of a cut up to 3 microns to the side of a longer one that it
 // overlaps. A laser's beam is some 100 microns wide.
 const tolerance = 5
 
-// Returns the lines, less each part that runs along a longer line.
+// In microns. What's left of a cut is within the tolerance of it, and so is a cut that overlaps it,
+// and what's left of that.
+const dropping_distance = 3 * tolerance
+
+// Returns the lines, less each part that runs along what's kept of a longer line. A part that has
+// been dropped mustn't stand in for another, or a stack of close lines would shrink to one.
 pub fn trim(drawn: [Line]) -> List<Line> {
   lines = drawn
     .filter(line => line.from != line.to)
     .sorted_by(line => (-line.squared_length(), line.from, line.to))
   var shorter = PointIndex(lines.map(middle))
-  var kept: List<Line?> = lines.map(line => some(line))
+  var pieces: List<List<Line>> = lines.map(line => [line])
+  var kept = List<Line>()
   for id, line in lines {
-    if kept[id] is none { continue }
+    cuts = replace(edit pieces[id], [])
+    if cuts.is_empty() { continue }
+    kept.extend(cuts)
     shorter.remove(id)
     for other in candidates(shorter, line) {
       if not is_in_line(lines[other], line) { continue }
-      kept[other] = uncovered(kept[other] else panic("only kept lines are indexed"), line)
-      if kept[other] is none { shorter.remove(other) }
+      for cut in cuts {
+        pieces[other] = pieces[other].flat_map(piece => uncovered(piece, lines[other], cut, line))
+      }
+
+      if pieces[other].is_empty() { shorter.remove(other) }
     }
   }
 
-  kept.filter_map(line => line)
+  kept
 }
 
 // In microns.
@@ -53,13 +64,50 @@ fn is_in_line(line: Line, longer: Line) -> Bool {
   })
 }
 
-// Returns the part of `line` that `longer` doesn't cut, which can't be in two pieces.
-fn uncovered(line: Line, longer: Line) -> Line? {
-  (from, to) = (longer.position_of(line.from), longer.position_of(line.to))
-  (first, last) = if from <= to { (line.from, line.to) } else { (line.to, line.from) }
-  (low, high) = (min(from, to), max(from, to))
-  if high <= 0 or low >= longer.squared_length() { return line }
-  if low < 0 { return Line { from: first, to: longer.from } }
-  if high > longer.squared_length() { return Line { from: longer.to, to: last } }
-  none
+// Returns the parts of a piece of `line` that are left over by `cut`, which is a piece of `longer`.
+fn uncovered(piece: Line, line: Line, cut: Line, longer: Line) -> List<Line> {
+  ((first, last), (low, high)) = (ends_along(longer, piece), ends_along(longer, cut))
+  if not (is_before(first, high, longer) and is_before(low, last, longer)) { return [piece] }
+  from = if is_before(first, low, longer) { point_beside(low, line) } else { first }
+  to = if is_before(high, last, longer) { point_beside(high, line) } else { last }
+
+  // The stretch between those two is only dropped if that's seen to be safe.
+  if not (can_split_at(from, line, cut) and can_split_at(to, line, cut)) { return [piece] }
+  [Line { from: first, to: from }, Line { from: to, to: last }].filter(part => part.from != part.to)
+}
+
+fn is_before(a: Point, b: Point, line: Line) -> Bool { line.position_of(a) < line.position_of(b) }
+
+fn ends_along(line: Line, piece: Line) -> (Point, Point) {
+  if is_before(piece.to, piece.from, line) {
+    (piece.to, piece.from)
+  } else {
+    (piece.from, piece.to)
+  }
+}
+
+fn can_split_at(point: Point, line: Line, cut: Line) -> Bool {
+  is_near(point, line, tolerance) and is_near(point, cut, dropping_distance)
+}
+
+// What's left of a line carries on from the longer cut's end, unless that would bend it too far.
+fn point_beside(end: Point, line: Line) -> Point {
+  if is_near(end, line, tolerance) { return end }
+  (along, whole) = (i128(nearest_position(end, line)), line.squared_length())
+  Point(
+    line.from.x + Mm.units(Int(along * line.run() / whole)),
+    line.from.y + Mm.units(Int(along * line.rise() / whole)),
+  )
+}
+
+// Whether the point is within this many microns of the line's nearest spot, both in x and in y.
+fn is_near(point: Point, line: Line, microns: Int) -> Bool {
+  (along, whole) = (i128(nearest_position(point, line)), i128(line.squared_length()))
+  x = whole * (point.x.units - line.from.x.units) - along * line.run()
+  y = whole * (point.y.units - line.from.y.units) - along * line.rise()
+  x.abs() <= whole * microns and y.abs() <= whole * microns
+}
+
+fn nearest_position(point: Point, line: Line) -> Int {
+  line.position_of(point).clamp(0, line.squared_length())
 }

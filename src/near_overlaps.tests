@@ -33,6 +33,49 @@ test "lines that are smaller than the tolerance are handled" (grid: List<GridLin
   expect trim(grid.map(each => each.scaled(0.002))).all(cut => cut.from != cut.to)
 }
 
+test "a stack of lines that are each close to the next doesn't shrink to one" {
+  // They fill a band 4 mm high, and each reaches a little further right than the last.
+  stack = List.filled_by(1000, n => {
+    line(Mm(0.02) * n, Mm(0.004) * n, Mm(0.01) * n + 100, Mm(0.004) * n)
+  })
+
+  crossing_the_middle = trim(stack).filter(cut => cut.bounds().left < 50 < cut.bounds().right)
+  expect crossing_the_middle.size == 500
+}
+
+test "a line keeps the part that's only beside a dropped part of a longer one" {
+  expect trim([line(0, 0, 100, 0), line(90, 0.005, 150, 0.005), line(95, 0.01, 152, 0.01)]) == [
+    line(0, 0, 100, 0),
+    line(100, 0, 150, 0.005),
+    line(95, 0.01, 100, 0.01),
+    line(150, 0.005, 152, 0.01),
+  ]
+}
+
+type Level = Int where 0 <= it <= 16
+type Post = Int where 0 <= it <= 12
+
+test "level lines agree with a model that takes each stretch in turn" (
+  spans: List<(Post, Post, Level)>,
+) {
+  longest_first = spans
+    .map(((a, b, level)) => (min(a, b), max(a, b), level))
+    .sorted_by(((from, to, level)) => (from - to, from, level))
+  kept = trim(longest_first.map(((from, to, level)) => {
+    line(Mm(10 * from), Mm.units(level), Mm(10 * to), Mm.units(level))
+  }))
+
+  for post in 0..12 {
+    var levels = List<Int>()
+    for (from, to, level) in longest_first {
+      if from <= post < to and levels.all(other => (other - level).abs() > 5) { levels.push(level) }
+    }
+
+    x = Mm(10 * post + 5)
+    expect kept.count(cut => cut.bounds().left < x < cut.bounds().right) == levels.size
+  }
+}
+
 type Mark = Int where 0 <= it <= 40
 
 fn rounded_point(angle: Angle, mark: Mark) -> Point {
