@@ -1,8 +1,11 @@
 // Two cuts along one slanted line are seldom exactly in line once their ends have been rounded to
 // microns. This removes those overlaps. It decides in whole microns, so the answer doesn't depend
 // on where the cuts are on the page.
+part proofs/near_overlaps
+
 import vectors { vec2 }
 import ./geometry { Line, Mm, Point, Vector }
+import ./nearness { Fraction, Shadow, all_run_near, is_reached, passes_near, runs_near, spot_at }
 import ./point_index { PointIndex }
 
 // In microns. Rounding can put the end of a cut up to 3 microns to the side of a longer one that it
@@ -16,25 +19,50 @@ const dropping_distance = 3 * tolerance
 // Returns the lines, less each part that runs along what's kept of a longer line. A part that has
 // been dropped mustn't stand in for another, or a stack of close lines would shrink to one.
 pub fn trim(drawn: [Line]) -> List<Line> {
+  // Nothing is lost, to within 0.02 mm, and nothing is added, to within 0.005 mm.
+  claim all_run_near(drawn, result, 20)
+  claim all_run_near(result, drawn, 5)
+
   lines = drawn
     .filter(line => line.from != line.to)
     .sorted_by(line => (-line.squared_length(), line.from, line.to))
   var shorter = PointIndex(lines.map(middle))
   var pieces: List<List<Line>> = lines.map(line => [line])
   var kept = List<Line>()
+  prove every i in 0..lines.size { accounts_for(pieces[i], lines[i], kept) } by {
+    whole_line_is_a_piece(lines[i], pieces[i], kept)
+  }
+
   for id, line in lines {
+    invariant pieces.size == lines.size and every i in 0..id { pieces[i].is_empty() }
+    invariant every i in 0..lines.size { accounts_for(pieces[i], lines[i], kept) }
+    invariant all_run_near(kept, lines, 5)
+
+    if pieces[id].is_empty() { continue }
+    spec (pieces_before, kept_before) = (pieces, kept)
     cuts = replace(edit pieces[id], [])
-    if cuts.is_empty() { continue }
     kept.extend(cuts)
+    proof pieces_run_near(cuts, line, lines)
+    proof kept_pieces_account(cuts, line, kept_before, kept)
+    prove every i in 0..lines.size { accounts_for(pieces[i], lines[i], kept) } by {
+      keeping_more_accounts(pieces_before[i], lines[i], kept_before, kept)
+    }
+
     shorter.remove(id)
     for other in candidates(shorter, line) {
-      if not is_in_line(lines[other], line) { continue }
-      for cut in cuts {
-        pieces[other] = pieces[other].flat_map(piece => uncovered(piece, lines[other], cut, line))
-      }
+      invariant pieces.size == lines.size and every i in 0..=id { pieces[i].is_empty() }
+      invariant every i in 0..lines.size { accounts_for(pieces[i], lines[i], kept) }
 
+      if not is_in_line(lines[other], line) { continue }
+      spec before = pieces[other]
+      pieces[other] = left_over(pieces[other], lines[other], cuts, line)
+      proof trimming_accounts(before, pieces[other], lines[other], cuts, kept)
       if pieces[other].is_empty() { shorter.remove(other) }
     }
+  }
+
+  prove every i in 0..lines.size { runs_near(lines[i], kept, 20) } by {
+    no_piece_is_left(pieces[i], lines[i], kept)
   }
 
   kept
@@ -64,8 +92,43 @@ fn is_in_line(line: Line, longer: Line) -> Bool {
   })
 }
 
+// Returns what's left of the pieces of `line`, once the `cuts` along `longer` are taken out.
+fn left_over(pieces: [Line], line: Line, cuts: [Line], longer: Line) -> List<Line> {
+  proved require are_pieces(pieces, line), every cut in cuts { cut.from != cut.to }
+
+  claim is_trimmed(pieces, result, line, cuts)
+  claim if pieces.is_empty() { result.is_empty() }
+
+  var left = copy pieces
+  for cut in cuts {
+    invariant is_trimmed(pieces, left, line, cuts)
+    invariant if pieces.is_empty() { left.is_empty() }
+
+    var next = List<Line>()
+    for at, piece in left {
+      invariant is_trimmed(left[..at], next, line, cuts)
+      invariant if left.is_empty() { next.is_empty() }
+
+      next.append(uncovered(piece, line, cut, longer))
+    }
+
+    left = next
+  }
+
+  left
+}
+
 // Returns the parts of a piece of `line` that are left over by `cut`, which is a piece of `longer`.
 fn uncovered(piece: Line, line: Line, cut: Line, longer: Line) -> List<Line> {
+  proved require is_piece(piece, line), cut.from != cut.to
+
+  claim are_pieces(result, line)
+  claim every along: Fraction {
+    if stands_for(piece, line, along) {
+      any_stands_for(result, line, along) or passes_near(cut, spot_at(line, along), 20)
+    }
+  }
+
   ((first, last), (low, high)) = (ends_along(longer, piece), ends_along(longer, cut))
   if not (is_before(first, high, longer) and is_before(low, last, longer)) { return [piece] }
   from = if is_before(first, low, longer) { point_beside(low, line) } else { first }
@@ -73,7 +136,11 @@ fn uncovered(piece: Line, line: Line, cut: Line, longer: Line) -> List<Line> {
 
   // The stretch between those two is only dropped if that's seen to be safe.
   if not (can_split_at(from, line, cut) and can_split_at(to, line, cut)) { return [piece] }
-  [Line { from: first, to: from }, Line { from: to, to: last }].filter(part => part.from != part.to)
+  proof dropped_stretch_is_near(from, to, line, cut)
+  var parts = List<Line>()
+  if first != from { parts.push(Line { from: first, to: from }) }
+  if to != last { parts.push(Line { from: to, to: last }) }
+  parts
 }
 
 fn is_before(a: Point, b: Point, line: Line) -> Bool { line.position_of(a) < line.position_of(b) }
@@ -102,6 +169,8 @@ fn point_beside(end: Point, line: Line) -> Point {
 
 // Whether the point is within this many microns of the line's nearest spot, both in x and in y.
 fn is_near(point: Point, line: Line, microns: Int) -> Bool {
+  claim if line.from != line.to { result == is_beside(point, line, microns) }
+
   (along, whole) = (i128(nearest_position(point, line)), i128(line.squared_length()))
   x = whole * (point.x.units - line.from.x.units) - along * line.run()
   y = whole * (point.y.units - line.from.y.units) - along * line.rise()
@@ -109,5 +178,7 @@ fn is_near(point: Point, line: Line, microns: Int) -> Bool {
 }
 
 fn nearest_position(point: Point, line: Line) -> Int {
+  claim result == steps_along(point, line)
+
   line.position_of(point).clamp(0, line.squared_length())
 }
