@@ -3,6 +3,7 @@ part proofs/straight_cuts
 
 import ./geometry { Line, Mm, Point }
 import ./near_overlaps
+import ./nearness { Fraction, all_run_near, is_reached, passes_near, runs_near, spot_at }
 import ./spans { Span }
 
 // An endless line, as the points (x, y) + n * (step_x, step_y) in microns. Each line has only one
@@ -15,11 +16,24 @@ Track is Ordered
 // Returns lines that cut everything that these do, but nothing twice. A line of no length cuts
 // nothing.
 pub fn merge(lines: [Line]) -> List<Line> {
-  claim has_no_overlap(result)
+  claim has_each_cut_once(result, lines)
 
   // The first merge makes the result independent of how the lines were ordered, divided or
   // repeated. The last is needed because trimming can move the end of a line.
-  merge_exact(near_overlaps.trim(merge_exact(lines)))
+  joined = merge_exact(lines)
+  trimmed = near_overlaps.trim(joined)
+  merged = merge_exact(trimmed)
+  proof nearness.runs_add_up(lines, joined, trimmed, 0, 20)
+  proof nearness.runs_add_up(lines, trimmed, merged, 20, 0)
+  proof nearness.runs_add_up(merged, trimmed, joined, 0, 5)
+  proof nearness.runs_add_up(merged, joined, lines, 5, 0)
+  merged
+}
+
+// No two merged lines overlap. They pass within 0.02 mm of every spot that was drawn, and are never
+// more than 0.005 mm from one.
+pub spec fn has_each_cut_once(merged: [Line], drawn: [Line]) -> Bool {
+  has_no_overlap(merged) and all_run_near(drawn, merged, 20) and all_run_near(merged, drawn, 5)
 }
 
 // Joins the lines that are exactly in line, and overlap or touch.
@@ -28,6 +42,8 @@ fn merge_exact(lines: [Line]) -> List<Line> {
   claim every p: Point, q: Point {
     if are_neighbors(p, q) { is_cut(p, q, result) == is_cut(p, q, lines) }
   }
+
+  claim all_run_near(lines, result, 0) and all_run_near(result, lines, 0)
 
   drawn = lines.filter(line => line.from != line.to)
   drawn_spans = drawn.map(span_of)
@@ -50,6 +66,8 @@ fn merge_exact(lines: [Line]) -> List<Line> {
     prove is_cut(p, q, drawn) == is_cut(p, q, lines)
   }
 
+  proof same_spans_run_together(drawn_spans, drawn, merged_spans, merged)
+  proof same_spans_run_together(merged_spans, merged, drawn_spans, drawn)
   merged
 }
 

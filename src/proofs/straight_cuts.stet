@@ -86,6 +86,92 @@ proof fn stays_cut(
   }
 }
 
+proof fn same_spans_run_together(
+  old_spans: [Span<Track>],
+  old_lines: [Line],
+  new_spans: [Span<Track>],
+  new_lines: [Line],
+) {
+  require all_match(old_spans, old_lines), all_match(new_spans, new_lines)
+  require every track: Track, step: Int {
+    old_spans.any(span => spans.covers(span, track, step))
+      == new_spans.any(span => spans.covers(span, track, step))
+  }
+
+  claim all_run_near(old_lines, new_lines, 0)
+
+  prove every i in 0..old_lines.size {
+    every along: Fraction { is_reached(spot_at(old_lines[i], along), new_lines, 0) }
+  } by {
+    track = old_spans[i].track
+    step = step_at(old_spans[i], old_lines[i], along)
+    prove spans.covers(old_spans[i], track, step)
+    if new_spans.find_where(span => spans.covers(span, track, step)) is some(j) {
+      shares_the_spot(old_spans[i], old_lines[i], along, new_spans[j], new_lines[j])
+    }
+  }
+}
+
+// The steps at which the line starts and ends.
+spec fn steps_of(span: Span<Track>, line: Line) -> (Int, Int) {
+  is_forward = is_at(span.track, span.from, line.from) and is_at(span.track, span.to, line.to)
+  if is_forward { (span.from, span.to) } else { (span.to, span.from) }
+}
+
+// How many steps along its track a spot of the line is, times `along.whole`.
+spec fn scaled_position(span: Span<Track>, line: Line, along: Fraction) -> Int {
+  claim span.from * along.whole <= result <= span.to * along.whole
+
+  (from, to) = steps_of(span, line)
+  from * (along.whole - along.part) + to * along.part
+}
+
+// A step of the span that includes that spot.
+spec fn step_at(span: Span<Track>, line: Line, along: Fraction) -> Int {
+  opaque
+
+  claim span.from <= result < span.to
+  claim result * along.whole <= scaled_position(span, line, along) <= (result + 1) * along.whole
+
+  min(scaled_position(span, line, along).floor_div(along.whole), span.to - 1)
+}
+
+proof fn shares_the_spot(
+  span: Span<Track>,
+  line: Line,
+  along: Fraction,
+  other_span: Span<Track>,
+  other: Line,
+) {
+  require matches(span, line), matches(other_span, other), other_span.track == span.track
+  require other_span.from <= step_at(span, line, along) < other_span.to
+
+  claim passes_near(other, spot_at(line, along), 0)
+
+  scaled = scaled_position(span, line, along)
+  (from, to) = steps_of(other_span, other)
+  prove other_span.from * along.whole <= scaled <= other_span.to * along.whole
+  there = if from < to {
+    Fraction { part: scaled - from * along.whole, whole: (to - from) * along.whole }
+  } else {
+    Fraction { part: from * along.whole - scaled, whole: (from - to) * along.whole }
+  }
+
+  prove scaled_position(other_span, other, there) * along.whole == scaled * there.whole
+  spot_is_on_track(span, line, along)
+  spot_is_on_track(other_span, other, there)
+  prove nearness.are_close(spot_at(line, along), spot_at(other, there), 0)
+}
+
+proof fn spot_is_on_track(span: Span<Track>, line: Line, along: Fraction) {
+  spec (track, scaled) = (span.track, scaled_position(span, line, along))
+
+  require matches(span, line)
+
+  claim spot_at(line, along).x == track.x * along.whole + scaled * track.step_x
+  claim spot_at(line, along).y == track.y * along.whole + scaled * track.step_y
+}
+
 proof fn includes_by_position(span: Span<Track>, line: Line, p: Point, q: Point) {
   require matches(span, line)
 
