@@ -1,5 +1,5 @@
 import ./drawings { Area, CutLayer }
-import ./geometry { Angle, Arc, Dimensions, Line, Mm, Point }
+import ./geometry { Angle, Arc, Dimensions, Length, Line, Mm, Outline, Point }
 import ./makerspace { Acceleration, CutSettings, Price, Speed }
 import ./samples { Cell, GridLine, NearLine, line, moved, moved_point, rectangle, sample_space }
 
@@ -62,6 +62,46 @@ test "a setting that the material doesn't have gets no quote" {
 
 test "a drawing that burns nothing gets no quote" {
   expect in_plywood(each(Drawing {}, cuts([]), cuts([line(1, 1, 1, 1)]))) fails :nothing_to_do
+}
+
+fn engraved(outline: Outline, line_spacing: Length) -> Quote {
+  var space = sample_space()
+  space.materials["plywood"].engrave["fill"].line_spacing = line_spacing
+  quote(space, Drawing { engrave: [Area { setting: "fill", outline }] }, "plywood")
+}
+
+test "a flat outline gets no quote, at any slant" {
+  outline: Outline = each(
+    [Point(0, 0), Point(5, 0), Point(9, 0)],
+    [Point(0, 0), Point(0, 5), Point(0, 9)],
+    [Point(14.25, 7.125), Point(0, 21.375), Point(7.125, 14.25)],
+    [Point(3, 3), Point(3, 3), Point(3, 3)],
+  )
+
+  expect engraved(outline, each(Mm(0.5), Mm(0.1), Mm(0.085))) fails :nothing_to_do
+}
+
+test "an outline that comes back the way it went gets no quote" (
+  corners: List<(Cell, Cell)>,
+  width: u8,
+  height: u8,
+) {
+  (across, up) = (Mm.units(123 * Int(width)), Mm.units(77 * Int(height)))
+  out = ([(0, 0)] + corners.map(((x, y)) => (Int(x), Int(y))) + [(1, 1)])
+
+  // The way back also stops halfway along each edge.
+  var outline = out.map(((x, y)) => Point(across * 2 * x, up * 2 * y))
+  for at in reverse 1..out.size {
+    outline.push(Point(across * (out[at].0 + out[at - 1].0), up * (out[at].1 + out[at - 1].1)))
+    outline.push(outline[at - 1])
+  }
+
+  expect engraved(outline, 0.5) fails :nothing_to_do
+}
+
+test "an outline that's a micron from being flat is quoted" {
+  sliver: Outline = [Point(14.25, 7.125), Point(0, 21.375), Point(7.126, 14.25)]
+  expect engraved(sliver, 0.5).seconds.engraving == 5.8
 }
 
 test "a job that would never end gets no quote" {
