@@ -22,6 +22,7 @@ pub fn bill(space: Space, usage: Usage, allowance: Allowance) -> Bill {
   claim adds_up(result.cost)
   claim result.cost.machine_time == space.price_per_minute * result.minutes.paid
   claim result.cost.sheet == usage.sheet_cost
+  claim is_wear(result.cost.tube_wear, usage.full_power_time, space.tube_wear_per_hour)
 
   minutes = split_minutes(usage.time, allowance)
   machine_time = space.price_per_minute * minutes.paid
@@ -50,6 +51,11 @@ pub spec fn adds_up(cost: Cost) -> Bool {
     and cost.machine_time >= 0
     and cost.sheet >= 0
     and cost.tube_wear >= 0
+}
+
+// The cost is that time at the hourly rate, rounded up to a cent.
+pub spec fn is_wear(cost: Money, full_power_time: Seconds, per_hour: Money) -> Bool {
+  (cost.units - 1) * 3_600_000 < per_hour.units * full_power_time.units <= cost.units * 3_600_000
 }
 
 fn split_minutes(time: JobSeconds, allowance: Allowance) -> Minutes {

@@ -57,6 +57,21 @@ pub fn quote(space: Space, drawing: Drawing, material: Str, free_minutes: Allowa
       and sheet.is_fair(result.cost.sheet, outer, space.materials[material], space.sheet_margin)
   }
 
+  claim if succeeds {
+    drawing.bounds() is some(outer)
+      and sheet.is_used_up(
+        result.sheet_used,
+        outer,
+        space.materials[material].sheet,
+        space.sheet_margin,
+      )
+      and sheet.is_price_of(result.sheet_used, result.cost.sheet, space.materials[material])
+  }
+
+  claim if succeeds {
+    billing.is_wear(result.cost.tube_wear, result.seconds.full_power, space.tube_wear_per_hour)
+  }
+
   stock = space.materials.get(material) else fail Refusal.unapproved_material(material)
   bounds = drawing.bounds() else fail Refusal.nothing_to_do
   if not bounds.fits(space.bed) { fail Refusal.larger_than_bed(bounds, space.bed) }

@@ -12,6 +12,10 @@ pub data Portion { piece: Piece, cost: Price }
 pub fn portion(drawing: Bounds, material: Material, margin: Margin) -> Portion? {
   claim (result is not none) == fits_either_way(drawing, material.sheet)
   claim if result is some(used) { is_fair(used.cost, drawing, material, margin) }
+  claim if result is some(used) {
+    is_used_up(used.piece, drawing, material.sheet, margin)
+      and is_price_of(used.piece, used.cost, material)
+  }
 
   sheet = material.sheet
   upright = piece_of(sheet, drawing, margin)
@@ -49,6 +53,32 @@ pub spec fn is_fair(cost: Money, drawing: Bounds, material: Material, margin: Mm
   cost.units <= price
     and cost.units * whole >= price * (width * height)
     and (cost.units - 1) * whole < price * with_margins
+}
+
+// The piece is the drawing with its margins, as far as the sheet reaches. Laying the sheet the
+// other way round wouldn't use less.
+pub spec fn is_used_up(piece: Piece, drawing: Bounds, sheet: Dimensions, margin: Mm) -> Bool {
+  (width, height) = (drawing.width().units, drawing.height().units)
+  ways = [(sheet.width.units, sheet.height.units), (sheet.height.units, sheet.width.units)]
+  (wider, higher) = (width + 2 * margin.units, height + 2 * margin.units)
+  any (across, up) in ways {
+    width <= across
+      and height <= up
+      and piece.width.units == min(wider, across)
+      and piece.height.units == min(higher, up)
+  }
+    and every (across, up) in ways {
+      if width <= across and height <= up {
+        piece.width.units * piece.height.units <= min(wider, across) * min(higher, up)
+      }
+    }
+}
+
+// The cost is the piece's share of the sheet's price, rounded up to a cent.
+pub spec fn is_price_of(piece: Piece, cost: Money, material: Material) -> Bool {
+  whole = material.sheet.width.units * material.sheet.height.units
+  owed = material.sheet_price.units * (piece.width.units * piece.height.units)
+  (cost.units - 1) * whole < owed <= cost.units * whole
 }
 
 // The margins stop at the sheet's edges.
