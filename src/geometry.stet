@@ -73,6 +73,10 @@ pub fn direction(angle: Degrees) -> Vector {
 
 pub fn Arc.length(self) -> F64 { F64(@radius) * F64(@sweep).abs().to_radians() }
 
+pub fn total_length(lines: [Line], arcs: [Arc]) -> F64 {
+  lines.sum(line => line.length()) + arcs.sum(arc => arc.length())
+}
+
 // Returns the lower and the higher of the angles at the arc's ends. The lower is from 0 up to 360.
 pub fn Arc.angles(self) -> (Degrees, Degrees) {
   low = Degrees.units(min(@start, @start + @sweep).units.floor_mod(Degrees(360).units))

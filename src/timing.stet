@@ -1,15 +1,14 @@
 // Estimates a whole job: the engraving, then the cuts without their duplicates, then the way home.
 import json { Json }
+import ./batches { Batch }
 import ./billing { JobSeconds, Seconds }
-import ./curved_cuts
 import ./cutting
 import ./drawings { Drawing }
 import ./engraving
-import ./geometry { Arc, Bounds, Line, Mm, Outline, outline_bounds }
-import ./makerspace { CutSettings, EngraveSettings, Material, Power, Space }
+import ./geometry { Bounds, Mm, Outline, outline_bounds }
+import ./makerspace { EngraveSettings, Material, Power, Space }
 import ./motion { Head }
 import ./refusals { Refusal }
-import ./straight_cuts
 
 // `full_power` isn't part of the total. It's the time with the beam on, weighted by its power.
 pub data Times is Json {
@@ -25,8 +24,6 @@ pub data Times is Json {
 pub data CutLengths is Json { drawn: Mm, charged: Mm }
 pub data Estimate { seconds: Times, cut_length: CutLengths }
 
-type Paths { lines: List<Line> = [], arcs: List<Arc> = [] }
-
 // Running totals, in seconds and millimeters, that haven't been rounded.
 type Tally {
   head: Head,
@@ -41,12 +38,10 @@ type Tally {
 pub fn estimate(space: Space, material: Material, drawing: Drawing, bounds: Bounds) -> Estimate {
   claim if succeeds { adds_up(result.seconds) }
 
-  (areas, cuts) = (areas_in_order(drawing, material), cuts_by_settings(drawing, material))
+  (areas, cuts) = (areas_in_order(drawing, material), batches.of(drawing, material))
   var tally = Tally { head: Head(space) }
   for (outline, settings) in areas { tally.engrave(outline, settings, bounds) }
-
-  // The fastest go first, so that a part is scored before it's cut loose.
-  for settings in cuts.keys().sorted().reversed() { tally.cut(cuts[settings], settings, bounds) }
+  for batch in cuts { tally.cut(batch, bounds) }
   tally.head.go_home()
 
   if tally.full_power == 0.0 { fail Refusal.nothing_to_do }
@@ -78,32 +73,18 @@ fn areas_in_order(drawing: Drawing, material: Material) -> List<(Outline, Engrav
   })
 }
 
-// Layers are grouped by their settings' values, since two names may stand for the same ones.
-fn cuts_by_settings(drawing: Drawing, material: Material) -> Map<CutSettings, Paths> {
-  var groups = Map<CutSettings, Paths>()
-  for layer in drawing.cut {
-    settings = material.cut.get(layer.setting) else fail Refusal.unknown_cut_setting(layer.setting)
-    edit paths = groups.get_or_insert(settings, Paths {})
-    paths.lines.extend(layer.lines)
-    paths.arcs.extend(layer.arcs)
-  }
-
-  groups
-}
-
 fn Tally.engrave(edit self, outline: Outline, settings: EngraveSettings, bounds: Bounds) {
   found = engraving.estimate(edit @head, outline, settings, bounds)
   @engraving += found.sweeping
   @burn(found.burning, settings.power)
 }
 
-fn Tally.cut(edit self, drawn: Paths, settings: CutSettings, bounds: Bounds) {
-  (lines, arcs) = (straight_cuts.merge(drawn.lines), curved_cuts.merge(drawn.arcs))
-  found = cutting.estimate(edit @head, lines, arcs, settings, bounds)
+fn Tally.cut(edit self, batch: Batch, bounds: Bounds) {
+  found = cutting.estimate(edit @head, batch.lines, batch.arcs, batch.settings, bounds)
   @cutting += found.cutting
   @cornering += found.cornering
-  @burn(found.cutting + found.cornering, settings.power)
-  @drawn_length += drawn.lines.sum(line => line.length()) + drawn.arcs.sum(arc => arc.length())
+  @burn(found.cutting + found.cornering, batch.settings.power)
+  @drawn_length += batch.drawn_length
   @charged_length += found.length
 }
 
