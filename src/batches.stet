@@ -36,7 +36,7 @@ pub fn of(drawing: Drawing, material: Material) -> List<Batch> {
     Paths { lines, arcs } = groups[settings]
     batches.push(Batch {
       settings,
-      lines: straight_cuts.merge(lines),
+      lines: merged_in_order(lines),
       arcs: curved_cuts.merge(arcs),
       drawn_length: total_length(lines, arcs),
     })
@@ -72,6 +72,18 @@ spec fn lines_with(settings: CutSettings, layers: [CutLayer], material: Material
 
 spec fn arcs_with(settings: CutSettings, layers: [CutLayer], material: Material) -> [Arc] {
   layers.filter(layer => uses_settings(layer, settings, material)).flat_map(layer => layer.arcs)
+}
+
+// Sorting makes ties in the route, and the rounding of sums, fall the same way wherever the drawing
+// is on the page.
+fn merged_in_order(lines: [Line]) -> List<Line> {
+  claim straight_cuts.has_each_cut_once(result, lines)
+
+  var merged = straight_cuts.merge(lines)
+  spec before = merged
+  merged.sort_by(line => (line.from, line.to))
+  proof straight_cuts.order_is_ignored(before, merged, lines)
+  merged
 }
 
 // Layers are grouped by their settings' values, since two names may stand for the same ones.

@@ -1,6 +1,8 @@
 // Chooses an order for cuts that share their settings, and times them.
+part proofs/cutting
+
 import vectors { vec2 }
-import ./geometry { Arc, Bounds, Line, Vector, direction }
+import ./geometry { Arc, Bounds, Line, Vector, direction, total_length }
 import ./makerspace { CutSettings }
 import ./motion { Head, Move }
 import ./point_index { PointIndex }
@@ -24,13 +26,30 @@ pub fn estimate(
   settings: CutSettings,
   drawing: Bounds,
 ) -> Estimate {
-  // Sorting makes ties in the route fall the same way wherever the drawing is.
-  straight = lines.sorted_by(line => (line.from, line.to)).map(line => line_stroke(line, drawing))
-  strokes = route(straight + arcs.map(arc => arc_stroke(arc, drawing)), head.position)
+  claim identical(result.length, total_length(lines, arcs))
+  claim identical(result.cutting, result.length / F64(settings.speed) * F64(settings.passes))
+
+  // The route that's timed for cornering has each line and arc once.
+  claim before motion.path_time(moves, _) {
+    is_permutation(
+      moves.map(move => move.length),
+      lines.map(line => line.length()) + arcs.map(arc => arc.length()),
+    )
+  }
+
+  straight = lines.map(line => line_stroke(line, drawing))
+  unordered = straight + arcs.map(arc => arc_stroke(arc, drawing))
+  prove identical(
+    lengths(unordered),
+    lines.map(line => line.length()) + arcs.map(arc => arc.length()),
+  )
+  strokes = route(unordered, head.position)
   speed = F64(settings.speed)
 
   var moves = strokes.map(stroke => stroke.move(speed, head.acceleration)), hops_time = 0.0
   for at in 1..strokes.size {
+    invariant identical(moves.map(move => move.length), lengths(strokes))
+
     (end, start) = (strokes[at - 1].end, strokes[at].start)
     if (start.position - end.position).length() <= joining_distance {
       moves[at].corner_speed = corner_speed(end.heading, start.heading, speed)
@@ -43,7 +62,7 @@ pub fn estimate(
     head.visit(first.start.position, last.end.position, settings.passes, hops_time)
   }
 
-  length = strokes.sum(stroke => stroke.length)
+  length = total_length(lines, arcs)
   passes = F64(settings.passes)
   cutting = length / speed
 
@@ -59,19 +78,39 @@ fn corner_speed(before: Vector, after: Vector, speed: F64) -> F64 {
 
 // Always goes next to the nearest end of a stroke that hasn't been cut.
 fn route(strokes: [Stroke], from: Vector) -> List<Stroke> {
+  claim is_permutation(lengths(result), lengths(strokes))
+
   var tips = PointIndex(strokes.flat_map(stroke => [stroke.start.position, stroke.end.position]))
+  var is_cut = List.filled(strokes.size, false)
   var ordered = List<Stroke>(), position = from
+  spec var order: List<Int> = []
   while tips.nearest(position) is some(tip) {
+    invariant is_cut.size == strokes.size and order.size == ordered.size
+    invariant every i, at in order {
+      0 <= at < strokes.size and identical(ordered[i].length, strokes[at].length)
+    }
+
+    invariant every at in 0..strokes.size {
+      order.count_of(at) == if is_cut[at] { 1 } else { 0 }
+    }
+
     at = tip / 2
+    if is_cut[at] { panic("the index found a tip that was removed") }
+    is_cut[at] = true
     tips.remove(2 * at)
     tips.remove(2 * at + 1)
     stroke = if tip % 2 == 0 { strokes[at] } else { strokes[at].reversed() }
     ordered.push(stroke)
+    spec order = order + [at]
     position = stroke.end.position
   }
 
+  if is_cut.has(false) { panic("the index missed a tip") }
+  proof each_once_is_a_permutation(lengths(ordered), lengths(strokes), order)
   ordered
 }
+
+spec fn lengths(strokes: [Stroke]) -> [F64] { strokes.map(stroke => stroke.length) }
 
 fn line_stroke(line: Line, drawing: Bounds) -> Stroke {
   (from, to) = (drawing.locate(line.from.x, line.from.y), drawing.locate(line.to.x, line.to.y))
@@ -79,7 +118,7 @@ fn line_stroke(line: Line, drawing: Bounds) -> Stroke {
   Stroke {
     start: Tip { position: from, heading },
     end: Tip { position: to, heading },
-    length: (to - from).length(),
+    length: line.length(),
   }
 }
 

@@ -1,5 +1,6 @@
 // The library's entry point: prices a laser job from its drawing.
 import json { Json }
+import ./batches
 import ./billing { Allowance, Cost, Minutes, Usage }
 import ./drawings { Drawing }
 import ./geometry { Bounds }
@@ -40,6 +41,13 @@ pub fn quote(space: Space, drawing: Drawing, material: Str, free_minutes: Allowa
     drawing.bounds() is some(outer)
       and (outer.right - outer.left > space.bed.width
         or outer.top - outer.bottom > space.bed.height)
+  }
+
+  // What's charged for is each cut that was drawn, once for each of its settings.
+  claim if succeeds {
+    batches.of(drawing, space.materials[material]) returns cuts
+      and batches.has_each_cut_once(cuts, drawing, space.materials[material])
+      and timing.charges_for(cuts, result.cut_length.charged, result.seconds.cutting)
   }
 
   claim if succeeds { timing.adds_up(result.seconds) }

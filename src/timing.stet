@@ -5,7 +5,7 @@ import ./billing { JobSeconds, Seconds }
 import ./cutting
 import ./drawings { Drawing }
 import ./engraving
-import ./geometry { Bounds, Mm, Outline, outline_bounds }
+import ./geometry { Bounds, Mm, Outline, outline_bounds, total_length }
 import ./makerspace { EngraveSettings, Material, Power, Space }
 import ./motion { Head }
 import ./refusals { Refusal }
@@ -37,11 +37,22 @@ type Tally {
 
 pub fn estimate(space: Space, material: Material, drawing: Drawing, bounds: Bounds) -> Estimate {
   claim if succeeds { adds_up(result.seconds) }
+  claim if succeeds {
+    batches.of(drawing, material) returns cuts
+      and batches.has_each_cut_once(cuts, drawing, material)
+      and charges_for(cuts, result.cut_length.charged, result.seconds.cutting)
+  }
 
   (areas, cuts) = (areas_in_order(drawing, material), batches.of(drawing, material))
   var tally = Tally { head: Head(space) }
   for (outline, settings) in areas { tally.engrave(outline, settings, bounds) }
-  for batch in cuts { tally.cut(batch, bounds) }
+  for at, batch in cuts {
+    invariant identical(tally.charged_length, cut_length(cuts[..at]))
+    invariant identical(tally.cutting, cutting_time(cuts[..at]))
+
+    tally.cut(batch, bounds)
+  }
+
   tally.head.go_home()
 
   if tally.full_power == 0.0 { fail Refusal.nothing_to_do }
@@ -56,6 +67,23 @@ pub fn estimate(space: Space, material: Material, drawing: Drawing, bounds: Boun
 
 pub spec fn adds_up(times: Times) -> Bool {
   times.total == times.cutting + times.cornering + times.travel + times.engraving
+}
+
+// Whether the length and the cutting time are those of just these batches, once they're rounded.
+pub spec fn charges_for(cuts: [Batch], length: Mm, time: Seconds) -> Bool {
+  Mm.from_float(cut_length(cuts), :half_even) == length
+    and Seconds.from_float(cutting_time(cuts), :half_even) == time
+}
+
+spec fn cut_length(cuts: [Batch]) -> F64 {
+  cuts.sum(batch => total_length(batch.lines, batch.arcs))
+}
+
+spec fn cutting_time(cuts: [Batch]) -> F64 {
+  cuts.sum(
+    batch => total_length(batch.lines, batch.arcs) / F64(batch.settings.speed)
+      * F64(batch.settings.passes)
+  )
 }
 
 // Areas are engraved from the bottom up, whatever order they were drawn in.

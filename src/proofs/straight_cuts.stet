@@ -28,6 +28,12 @@ spec fn all_match(parts: [Span<Track>], lines: [Line]) -> Bool {
   parts.size == lines.size and every i in 0..lines.size { matches(parts[i], lines[i]) }
 }
 
+pub proof fn order_is_ignored(merged: [Line], reordered: [Line], drawn: [Line]) {
+  require has_each_cut_once(merged, drawn), is_permutation(reordered, merged)
+
+  claim has_each_cut_once(reordered, drawn)
+}
+
 proof fn apart_spans_never_overlap(parts: [Span<Track>], lines: [Line]) {
   require all_match(parts, lines), spans.are_apart(parts)
 
