@@ -154,6 +154,10 @@ pub fn bounds_around(parts: [Bounds]) -> Bounds? {
 }
 
 pub fn outline_bounds(outline: Outline) -> Bounds {
+  claim every corner in outline { result.bottom <= corner.y <= result.top }
+  claim any corner in outline { corner.y == result.bottom }
+  claim any corner in outline { corner.y == result.top }
+
   bounds_around(outline.map(point => point.bounds())) else panic("an outline has points")
 }
 
