@@ -14,6 +14,7 @@ type Paths { lines: List<Line> = [], arcs: List<Arc> = [] }
 // The fastest go first, so that a part is scored before it's cut loose.
 pub fn of(drawing: Drawing, material: Material) -> List<Batch> {
   claim if succeeds { has_each_cut_once(result, drawing, material) }
+  claim if fails refusal { drawing.has_unknown_setting(refusal, material) }
 
   groups = by_settings(drawing.cut, material)
   slowest_first = groups.keys().sorted()
@@ -89,6 +90,11 @@ fn merged_in_order(lines: [Line]) -> List<Line> {
 // Layers are grouped by their settings' values, since two names may stand for the same ones.
 fn by_settings(layers: [CutLayer], material: Material) -> Map<CutSettings, Paths> {
   claim if succeeds { is_grouped(result, layers, material) }
+  claim if fails refusal {
+    refusal is :unknown_cut_setting(name)
+      and layers.any(layer => layer.setting == name)
+      and not material.cut.has(name)
+  }
 
   var groups = Map<CutSettings, Paths>()
   for at, layer in layers {

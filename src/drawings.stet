@@ -1,6 +1,8 @@
 // What a member supplies.
 import json { Json }
 import ./geometry { Arc, Bounds, Line, Outline, Point, bounds_around, holds }
+import ./makerspace { Material }
+import ./refusals { Refusal }
 
 // Each `setting` names one of the material's settings.
 pub data CutLayer { setting: Text, lines: List<Line> = [], arcs: List<Arc> = [] }
@@ -24,6 +26,23 @@ pub fn Drawing.bounds(self) -> Bounds? {
   arcs = @cut.flat_map(layer => layer.arcs.map(arc => arc.bounds()))
   corners = @engrave.flat_map(area => area.outline.map(point => point.bounds()))
   bounds_around(lines + arcs + corners)
+}
+
+pub fn Drawing.has_cuts(self) -> Bool {
+  @cut.any(
+    layer => layer.lines.any(line => line.from != line.to) or layer.arcs.any(arc => arc.sweep != 0)
+  )
+}
+
+// Whether the refusal names a setting that the drawing asks for, and that the material lacks.
+pub spec fn Drawing.has_unknown_setting(self, refusal: Refusal, material: Material) -> Bool {
+  match refusal {
+    :unknown_cut_setting(name) =>
+      @cut.any(layer => layer.setting == name) and not material.cut.has(name)
+    :unknown_engrave_setting(name) =>
+      @engrave.any(area => area.setting == name) and not material.engrave.has(name)
+    else => false
+  }
 }
 
 // Whether `part` is the bounds of a line, an arc or an area's corner.

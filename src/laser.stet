@@ -43,6 +43,27 @@ pub fn quote(space: Space, drawing: Drawing, material: Str, free_minutes: Allowa
         or outer.top - outer.bottom > space.bed.height)
   }
 
+  claim if fails :larger_than_sheet(_, _) {
+    drawing.bounds() is some(outer)
+      and not sheet.fits_either_way(outer, space.materials[material].sheet)
+  }
+
+  claim if fails refusal and refusal is :unknown_cut_setting(_) | :unknown_engrave_setting(_) {
+    drawing.has_unknown_setting(refusal, space.materials[material])
+  }
+
+  claim if fails :nothing_to_do {
+    not timing.burns_something(drawing, space.materials[material])
+  }
+
+  claim if fails :too_long {
+    drawing.bounds() is some(outer)
+      and timing.takes_over_30_years(space, space.materials[material], drawing, outer)
+  }
+
+  // Only a job that can be done is quoted, and the only reason to refuse one is its time.
+  claim if can_be_done(space, drawing, material) { succeeds or fails :too_long } else { fails }
+
   // What's charged for is each cut that was drawn, once for each of its settings.
   claim if succeeds {
     batches.of(drawing, space.materials[material]) returns cuts
@@ -95,4 +116,14 @@ pub fn quote(space: Space, drawing: Drawing, material: Str, free_minutes: Allowa
 
   billing.Bill { minutes, cost } = billing.bill(space, usage, free_minutes)
   Quote { material, sheet_used: portion.piece, cut_length, seconds, minutes, cost }
+}
+
+spec fn can_be_done(space: Space, drawing: Drawing, material: Str) -> Bool {
+  space.materials.get(material) is some(stock)
+    and drawing.bounds() is some(outer)
+    and outer.right - outer.left <= space.bed.width
+    and outer.top - outer.bottom <= space.bed.height
+    and sheet.fits_either_way(outer, stock.sheet)
+    and timing.has_known_settings(drawing, stock)
+    and timing.burns_something(drawing, stock)
 }

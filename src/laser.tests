@@ -110,6 +110,17 @@ test "a job that would never end gets no quote" {
   expect quote(space, cuts([line(0, 0, 1, 0)]), "plywood") fails :too_long
 }
 
+test "a job is quoted right up to the longest time" {
+  var space = sample_space()
+  space.materials["plywood"].cut["through"].speed = 0.001
+  space.materials["plywood"].cut["through"].passes = 2499
+  square = cuts(rectangle(0, 0, 100, 100))
+  expect quote(space, square, "plywood").seconds.cutting == 999_600_000
+
+  space.materials["plywood"].cut["through"].passes = 2500
+  expect quote(space, square, "plywood") fails :too_long
+}
+
 const frame = rectangle(-50, -50, 50, 50)
 
 test "reordering, reversing, halving or repeating cuts changes only the drawn length" (
