@@ -3,6 +3,10 @@ import math { pi }
 expect Line { from: Point(1, 1), to: Point(4, -3) }.length() == 5.0
 expect Arc { center: Point(0, 0), radius: 10, sweep: -90 }.length().is_near(5.0 * pi, 1e-9)
 
+test "a line's length is the distance between its ends" (cut: Line) {
+  expect (cut.length() - (cut.to.vector() - cut.from.vector()).length()).abs() < 1e-6
+}
+
 test "an arc's bounds hold just the part that's drawn" {
   circle = Arc { center: Point(5, 5), radius: 10 }
   expect circle.bounds() == Bounds { left: -5, bottom: -5, right: 15, top: 15 }

@@ -1,7 +1,10 @@
+import ./billing { Seconds }
 import ./drawings { Area, CutLayer }
 import ./geometry { Angle, Arc, Dimensions, Length, Line, Mm, Outline, Point }
 import ./makerspace { Acceleration, CutSettings, Price, Speed }
-import ./samples { Cell, GridLine, NearLine, line, moved, moved_point, rectangle, sample_space }
+import ./samples {
+  Cell, GridLine, NearLine, line, moved, moved_point, rectangle, rounded, sample_space,
+}
 
 fn cuts(lines: [Line], arcs: [Arc] = []) -> Drawing {
   Drawing { cut: [CutLayer { setting: "through", lines, arcs }] }
@@ -119,6 +122,65 @@ test "a job is quoted right up to the longest time" {
 
   space.materials["plywood"].cut["through"].passes = 2500
   expect quote(space, square, "plywood") fails :too_long
+}
+
+test "a line or an arc of no length takes no time, but counts toward the size" {
+  square = rectangle(0, 0, 10, 10)
+  found = in_plywood(
+    each(
+      cuts(square + [line(90, 40, 90, 40)]),
+      cuts(square, [Arc { center: Point(80, 40), radius: 10, sweep: 0 }]),
+    )
+  )
+
+  expect found.seconds == in_plywood(cuts(square)).seconds
+  expect found.sheet_used == Piece { width: 100, height: 50 }
+}
+
+// The first two have the same settings. `seconds` is for cutting 10 mm, in all its passes.
+table Setting | group: Int | seconds: Seconds {
+  through     | 0          | 1
+  outline     | 0          | 1
+  twice       | 1          | 2
+  score       | 2          | 0.2
+}
+
+// A cut from one mark to another, along one of a few lines that are ruled every 10 mm.
+type Ruler = Int where 0 <= it <= 2
+data RuledCut { setting: Setting, ruler: Ruler, from: Cell, to: Cell }
+
+fn RuledCut.layer(self, angle: Angle) -> CutLayer {
+  along = geometry.direction(angle).scale(10.0)
+  ends = [@from, @to].map(mark => {
+    x = along.x * F64(mark) - along.y * F64(@ruler) + 100.1234
+    y = along.y * F64(mark) + along.x * F64(@ruler) - 7.6545
+    Point(rounded(x), rounded(y))
+  })
+
+  CutLayer { setting: @setting.name, lines: [Line { from: ends[0], to: ends[1] }] }
+}
+
+test "at any slant, each stretch is charged once for each of its settings" (
+  drawn: List<RuledCut>,
+  angle: Angle,
+) {
+  var stretches = Map<(Int, Int, Int), Seconds>()
+  for cut in drawn {
+    for mark in min(cut.from, cut.to)..max(cut.from, cut.to) {
+      stretches[(cut.setting.group, cut.ruler, mark)] = cut.setting.seconds
+    }
+  }
+
+  drawing = Drawing { cut: drawn.map(cut => cut.layer(angle)) }
+  if stretches.is_empty() {
+    expect in_plywood(drawing) fails :nothing_to_do
+    return
+  }
+
+  // Rounding its ends can change a stretch by up to 0.0015 mm.
+  found = in_plywood(drawing)
+  expect (found.cut_length.charged - Mm(10) * stretches.size).abs() <= Mm(0.002) * stretches.size
+  expect (found.seconds.cutting - stretches.values().sum()).abs() <= Seconds(0.001) * stretches.size
 }
 
 const frame = rectangle(-50, -50, 50, 50)

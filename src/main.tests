@@ -46,6 +46,41 @@ test "a job that gets no quote exits with 1" with scenarios {
   })
 }
 
+test "each refusal says why" with scenarios {
+  (drawing, reason) = each(
+    (
+      `{"cut": [{"setting": "through", "arcs": [{"center": [0, 0], "radius": 175}]}]}`,
+      "the drawing is 350 x 350 mm, but the sheet is 600 x 300 mm",
+    ),
+    (
+      `{"cut": [{"setting": "score", "arcs": [{"center": [0, 0], "radius": 1}]}]}`,
+      `the material has no cut setting named "score"`,
+    ),
+    (
+      `{"engrave": [{"setting": "deep", "outline": [[0, 0], [5, 0], [0, 5]]}]}`,
+      `the material has no engrave setting named "deep"`,
+    ),
+    (
+      `{"engrave": [{"setting": "fill", "outline": [[14.25, 7.125], [0, 21.375], [7.125, 14.25]]}]}`,
+      "the drawing has nothing to cut or engrave",
+    ),
+  )
+
+  with_demo(() => {
+    write_file("drawing", drawing)
+    expect run_command("space drawing acrylic-6mm") == failure(1, "no quote: {reason}")
+  })
+}
+
+test "a number with too many places is refused, and not rounded" with scenarios {
+  with_demo(() => {
+    write_file("fine", demo_drawing.replace(`"radius": 25`, `"radius": 25.0004`))
+    write_file("dear", demo_space.replace("0.50", "0.504"))
+    expect run_command("space fine plywood-3mm").exit_code == 2
+    expect run_command("dear coasters plywood-3mm").exit_code == 2
+  })
+}
+
 test "input that can't be used exits with 2" with scenarios {
   with_demo(() => {
     write_file("typo", `{"cuts": []}`)

@@ -16,6 +16,10 @@ const tolerance = 5
 // and what's left of that.
 const dropping_distance = 3 * tolerance
 
+// A line is only broken in two to drop at least a twentieth of it. Otherwise each line in a stack
+// of close ones could be left in more pieces than the last.
+const most_gaps = 20
+
 // Returns the lines, less each part that runs along what's kept of a longer line. A part that has
 // been dropped mustn't stand in for another, or a stack of close lines would shrink to one.
 pub fn trim(drawn: [Line]) -> List<Line> {
@@ -131,8 +135,11 @@ fn uncovered(piece: Line, line: Line, cut: Line, longer: Line) -> List<Line> {
 
   ((first, last), (low, high)) = (ends_along(longer, piece), ends_along(longer, cut))
   if not (is_before(first, high, longer) and is_before(low, last, longer)) { return [piece] }
-  from = if is_before(first, low, longer) { point_beside(low, line) } else { first }
-  to = if is_before(high, last, longer) { point_beside(high, line) } else { last }
+  (starts_before, ends_after) = (is_before(first, low, longer), is_before(high, last, longer))
+  is_slight = cut.squared_length() < line.squared_length() / (most_gaps * most_gaps)
+  if starts_before and ends_after and is_slight { return [piece] }
+  from = if starts_before { point_beside(low, line) } else { first }
+  to = if ends_after { point_beside(high, line) } else { last }
 
   // The stretch between those two is only dropped if that's seen to be safe.
   if not (can_split_at(from, line, cut) and can_split_at(to, line, cut)) { return [piece] }

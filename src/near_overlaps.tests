@@ -1,5 +1,5 @@
 import ./geometry { Angle, Mm, direction }
-import ./samples { GridLine, line, moved }
+import ./samples { GridLine, line, moved, rounded }
 
 test "a cut along a slanted line is removed, though its ends were rounded" {
   expect trim([line(10, 3.333, 20, 6.667), line(0, 0, 30, 10)]) == [line(0, 0, 30, 10)]
@@ -41,6 +41,7 @@ test "a stack of lines that are each close to the next doesn't shrink to one" {
 
   crossing_the_middle = trim(stack).filter(cut => cut.bounds().left < 50 < cut.bounds().right)
   expect crossing_the_middle.size == 500
+  expect trim(stack).size == 1000
 }
 
 test "a line keeps the part that's only beside a dropped part of a longer one" {
@@ -50,6 +51,13 @@ test "a line keeps the part that's only beside a dropped part of a longer one" {
     line(95, 0.01, 100, 0.01),
     line(150, 0.005, 152, 0.01),
   ]
+}
+
+test "a line isn't broken in two for less than a twentieth of its length" {
+  // All that's kept of the second line starts at x = 100, and is beside the middle of the third.
+  (end, pieces) = each((Mm(102), 2), (Mm(101.999), 1))
+  kept = trim([line(0, 0, 100, 0), line(50, 0.005, end, 0.005), line(80, 0.01, 120, 0.01)])
+  expect kept.size == 2 + pieces
 }
 
 type Level = Int where 0 <= it <= 16
@@ -82,8 +90,6 @@ fn rounded_point(angle: Angle, mark: Mark) -> Point {
   exact = direction(angle).scale(10.0 * F64(mark))
   Point(rounded(exact.x + 0.1234), rounded(exact.y - 7.6545))
 }
-
-fn rounded(exact: F64) -> Mm { Mm.from_float(exact, :half_even) else panic("it's in range") }
 
 test "cuts along any slant add up to the length that they cover" (
   angle: Angle,

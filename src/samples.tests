@@ -15,6 +15,8 @@ pub fn rectangle(left: Mm, bottom: Mm, right: Mm, top: Mm) -> List<Line> {
   ]
 }
 
+pub fn rounded(exact: F64) -> Mm { Mm.from_float(exact, :half_even) else panic("it's in range") }
+
 pub fn moved_point(point: Point, offset: Point) -> Point {
   Point(point.x + offset.x, point.y + offset.y)
 }

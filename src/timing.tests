@@ -39,3 +39,29 @@ test "a line is charged for each different setting" {
   expect found.cut_length == CutLengths { drawn: 300, charged: 300 }
   expect found.seconds.cutting == 32
 }
+
+fn square_area(left: Mm, bottom: Mm) -> Area {
+  corners = rectangle(left, bottom, left + 30, bottom + 40).map(side => side.from)
+  Area { setting: "fill", outline: corners }
+}
+
+test "areas are engraved from the bottom up, whatever order they were drawn in" {
+  (low, middle, high) = (square_area(0, 0), square_area(60, 80), square_area(0, 160))
+  areas = each([low, middle, high], [high, middle, low], [middle, low, high])
+
+  // It travels 50 mm to the middle one, 98.5 mm to the high one, and 202.2 mm home.
+  expect estimate_of(Drawing { engrave: areas }).seconds.travel == 3.807
+}
+
+test "overlapping areas are each charged" {
+  (once, twice) = ([square_area(0, 0)], [square_area(0, 0), square_area(0, 0)])
+  expect estimate_of(Drawing { engrave: once }).seconds.engraving == 200
+  expect estimate_of(Drawing { engrave: twice }).seconds.engraving == 400
+}
+
+test "the beam's time is weighted by each setting's power and passes" {
+  drawing = Drawing { cut: [one_line("score"), one_line("twice")], engrave: [square_area(0, 0)] }
+
+  // That's 2.05 s at 20%, twice 10.01 s at 100%, and 120 s at 50%.
+  expect estimate_of(drawing).seconds.full_power == 80.43
+}

@@ -69,6 +69,10 @@ check_length("cuts along one slant", [(polar(r, 0.1), polar(r + 100, 0.1)) for r
 tangle = [(anywhere(), anywhere()) for _ in range(100_000)]
 check_length("long cuts that cross", tangle, sum(math.dist(*pair) for pair in tangle))
 
+# Each line is 0.004 mm above the last and reaches a micron further, so every other one is needed.
+stack = [([2 * n / 1000, 4 * n / 1000], [(100_000 + n) / 1000, 4 * n / 1000]) for n in range(20_000)]
+check_length("a stack of close cuts", stack, sum(math.dist(*pair) for pair in stack[::2]))
+
 circle = [polar(500, i / 100_000) for i in range(100_000)]
 check_length("a fine curve drawn twice", sides(circle) * 2, math.tau * 500)
 
