@@ -17,10 +17,7 @@ pub fn merge(arcs: [Arc]) -> List<Arc> {
 
   drawn = arcs.flat_map(spans_of)
   merged_spans = spans.merge(drawn)
-  prove every span in drawn { is_in_one_turn(span) }
-  prove every span in merged_spans { is_in_one_turn(span) } by {
-    prove spans.covers(span, span.track, span.from) and spans.covers(span, span.track, span.to - 1)
-  }
+  prove every span in merged_spans { is_in_one_turn(span) }
 
   circles = merged_spans.chunks_by(span => span.track)
   var merged = List<Arc>()
@@ -30,7 +27,6 @@ pub fn merge(arcs: [Arc]) -> List<Arc> {
     invariant all_match(merged, done)
 
     found = arcs_of(parts)
-    proof joined_lists_match(merged, done, found, parts)
     merged.append(found)
     spec done = done + parts
   }

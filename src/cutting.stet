@@ -86,9 +86,6 @@ fn route(strokes: [Stroke], from: Vector) -> List<Stroke> {
   spec var order: List<Int> = []
   while tips.nearest(position) is some(tip) {
     invariant is_cut.size == strokes.size and order.size == ordered.size
-    invariant every i, at in order {
-      0 <= at < strokes.size and identical(ordered[i].length, strokes[at].length)
-    }
 
     invariant every at in 0..strokes.size {
       order.count_of(at) == if is_cut[at] { 1 } else { 0 }

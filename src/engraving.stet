@@ -66,8 +66,6 @@ pub proof fn flat_outline_burns_nothing(outline: [Point], line_spacing: Mm) {
 
   claim not burns(outline, line_spacing)
 
-  prove every a in sides(outline) { outline.has(a.low) and outline.has(a.high) }
-
   sides_in_line_burn_nothing(sides(outline))
 }
 

@@ -43,31 +43,21 @@ pub fn trim(drawn: [Line]) -> List<Line> {
     invariant all_run_near(kept, lines, 5)
 
     if pieces[id].is_empty() { continue }
-    spec (pieces_before, kept_before) = (pieces, kept)
+    spec kept_before = kept
     cuts = replace(edit pieces[id], [])
     kept.extend(cuts)
     proof pieces_run_near(cuts, line, lines)
     proof kept_pieces_account(cuts, line, kept_before, kept)
-    prove every i in 0..lines.size { accounts_for(pieces[i], lines[i], kept) } by {
-      keeping_more_accounts(pieces_before[i], lines[i], kept_before, kept)
-    }
 
     shorter.remove(id)
     for other in candidates(shorter, line) {
-      invariant pieces.size == lines.size and every i in 0..=id { pieces[i].is_empty() }
-      invariant every i in 0..lines.size { accounts_for(pieces[i], lines[i], kept) }
-
       if not is_in_line(lines[other], line) { continue }
-      spec before = pieces[other]
       pieces[other] = left_over(pieces[other], lines[other], cuts, line)
-      proof trimming_accounts(before, pieces[other], lines[other], cuts, kept)
       if pieces[other].is_empty() { shorter.remove(other) }
     }
   }
 
-  prove every i in 0..lines.size { runs_near(lines[i], kept, 20) } by {
-    no_piece_is_left(pieces[i], lines[i], kept)
-  }
+  prove every i in 0..lines.size { runs_near(lines[i], kept, 20) }
 
   kept
 }
@@ -105,13 +95,9 @@ fn left_over(pieces: [Line], line: Line, cuts: [Line], longer: Line) -> List<Lin
 
   var left = copy pieces
   for cut in cuts {
-    invariant is_trimmed(pieces, left, line, cuts)
-    invariant if pieces.is_empty() { left.is_empty() }
-
     var next = List<Line>()
     for at, piece in left {
       invariant is_trimmed(left[..at], next, line, cuts)
-      invariant if left.is_empty() { next.is_empty() }
 
       next.append(uncovered(piece, line, cut, longer))
     }

@@ -23,10 +23,12 @@ pub fn merge(lines: [Line]) -> List<Line> {
   joined = merge_exact(lines)
   trimmed = near_overlaps.trim(joined)
   merged = merge_exact(trimmed)
+
+  // Only the trimming moves anything, so its bounds hold for all three.
   proof nearness.runs_add_up(lines, joined, trimmed, 0, 20)
-  proof nearness.runs_add_up(lines, trimmed, merged, 20, 0)
+  proof nearness.runs_add_up(lines, trimmed, merged, 20, 0)  // Nothing is lost.
   proof nearness.runs_add_up(merged, trimmed, joined, 0, 5)
-  proof nearness.runs_add_up(merged, joined, lines, 5, 0)
+  proof nearness.runs_add_up(merged, joined, lines, 5, 0)  // Nothing is added.
   merged
 }
 

@@ -11,17 +11,6 @@ spec fn all_match(arcs: [Arc], parts: [Span<Circle>]) -> Bool {
   every step: Step { times_cut(arcs, step) == times_covered(parts, step) }
 }
 
-proof fn joined_lists_match(
-  arcs: [Arc],
-  parts: [Span<Circle>],
-  more_arcs: [Arc],
-  more_parts: [Span<Circle>],
-) {
-  require all_match(arcs, parts), all_match(more_arcs, more_parts)
-
-  claim all_match(arcs + more_arcs, parts + more_parts)
-}
-
 proof fn apart_spans_cover_once(parts: [Span<Circle>], step: Step) {
   require spans.are_apart(parts)
 

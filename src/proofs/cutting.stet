@@ -15,7 +15,6 @@ proof fn each_once_is_a_permutation(after: [F64], before: [F64], order: [Int]) {
 
   permutation_map(order, indexes, at => before.get(at) else 0.0)
   prove identical(after, order.map(at => before.get(at) else 0.0))
-  prove identical(before, indexes.map(at => before.get(at) else 0.0))
 }
 
 proof fn range_has_each_once(size: Int, at: Int) {

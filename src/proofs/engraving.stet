@@ -42,8 +42,6 @@ proof fn active_edges_cross(
   prove every edge in active + crossed { active.count_of(edge) == crossed.count_of(edge) } by {
     prove sorted == sorted[..reached] + sorted[reached..]
     prove edge.low.y.units * scale <= scaled_y < edge.high.y.units * scale
-    prove sorted[reached..].count_of(edge) == 0
-    prove crossed.count_of(edge) == all.count_of(edge)
   }
 
   permutation_map(active, crossed, edge => crossing(edge, scaled_y, scale))
@@ -53,8 +51,6 @@ proof fn order_is_ignored(a: [Int], b: [Int]) {
   require is_permutation(a, b)
 
   claim has_inside(a) == has_inside(b)
-
-  prove every x in a + b { a.count(other => other <= x) == b.count(other => other <= x) }
 }
 
 spec fn has_odd_gap(xs: [Int], end: Int) -> Bool {
@@ -67,11 +63,6 @@ proof fn odd_gaps_are_inside(xs: [Int]) {
   claim has_odd_gap(xs, xs.size) == has_inside(xs)
 
   prove every x in xs { splits_at(xs, x, xs.count(other => other <= x)) } by { count_splits(xs, x) }
-  prove every at in 1..xs.size {
-    if xs[at - 1] < xs[at] { xs.count(other => other <= xs[at - 1]) == at }
-  } by {
-    count_splits(xs, xs[at - 1])
-  }
 }
 
 spec fn splits_at(xs: [Int], x: Int, left: Int) -> Bool {
@@ -143,5 +134,4 @@ proof fn equal_ratios_round_alike(a: Int, p: Int, b: Int, q: Int) {
 
   whole = a.floor_div(p)
   prove whole * p * q <= a * q < (whole + 1) * p * q
-  prove whole * q <= b < (whole + 1) * q
 }

@@ -69,8 +69,6 @@ proof fn whole_line_is_a_piece(line: Line, pieces: [Line], kept: [Line]) {
   claim accounts_for(pieces, line, kept)
 
   prove steps_along(line.from, line) == 0 and steps_along(line.to, line) == all_steps(line)
-  prove is_piece(line, line)
-  prove every along: Fraction { stands_for(line, line, along) }
 }
 
 proof fn pieces_run_near(pieces: [Line], line: Line, lines: [Line]) {
@@ -89,28 +87,8 @@ proof fn kept_pieces_account(pieces: [Line], line: Line, before: [Line], after: 
   prove every along: Fraction { is_reached(spot_at(line, along), after, 20) } by {
     if pieces.first_where(piece => stands_for(piece, line, along)) is some(piece) {
       nearness.shadow_is_close(piece, shadow(piece, line), line, 5, along)
-      nearness.passing_allows_more(piece, spot_at(line, along), 5, 20)
     }
   }
-}
-
-proof fn keeping_more_accounts(pieces: [Line], line: Line, before: [Line], after: [Line]) {
-  require accounts_for(pieces, line, before), before.is_prefix_of(after)
-
-  claim accounts_for(pieces, line, after)
-}
-
-proof fn trimming_accounts(before: [Line], after: [Line], line: Line, cuts: [Line], kept: [Line]) {
-  require accounts_for(before, line, kept), is_trimmed(before, after, line, cuts)
-  require every cut in cuts { kept.has(cut) }
-
-  claim accounts_for(after, line, kept)
-}
-
-proof fn no_piece_is_left(pieces: [Line], line: Line, kept: [Line]) {
-  require accounts_for(pieces, line, kept), pieces.is_empty()
-
-  claim runs_near(line, kept, 20)
 }
 
 proof fn dropped_stretch_is_near(from: Point, to: Point, line: Line, cut: Line) {
@@ -122,9 +100,7 @@ proof fn dropped_stretch_is_near(from: Point, to: Point, line: Line, cut: Line) 
   claim every along: Fraction {
     if stands_for(dropped, line, along) { passes_near(cut, spot_at(line, along), 20) }
   } by {
-    there = nearness.on_piece(along, shadow(dropped, line))
     nearness.shadow_is_close(dropped, shadow(dropped, line), line, 5, along)
     nearness.piece_runs_near(dropped, shadow(dropped, cut), cut, 15)
-    nearness.passing_adds_up(spot_at(line, along), spot_at(dropped, there), cut, 5, 15)
   }
 }

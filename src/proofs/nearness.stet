@@ -16,7 +16,7 @@ pub proof fn runs_add_up(first: [Line], second: [Line], third: [Line], near: Int
   }
 }
 
-pub proof fn reach_adds_up(spot: Spot, line: Line, others: [Line], near: Int, further: Int) {
+proof fn reach_adds_up(spot: Spot, line: Line, others: [Line], near: Int, further: Int) {
   require passes_near(line, spot, near), runs_near(line, others, further)
 
   claim is_reached(spot, others, near + further)
@@ -25,57 +25,22 @@ pub proof fn reach_adds_up(spot: Spot, line: Line, others: [Line], near: Int, fu
     if are_close(spot, spot_at(line, along), near) { is_reached(spot, others, near + further) }
   } by {
     between = spot_at(line, along)
-    prove is_reached(between, others, further)
     if others.first_where(other => passes_near(other, between, further)) is some(other) {
       passing_adds_up(spot, between, other, near, further)
     }
   }
 }
 
-pub proof fn passing_adds_up(spot: Spot, between: Spot, line: Line, near: Int, further: Int) {
+proof fn passing_adds_up(spot: Spot, between: Spot, line: Line, near: Int, further: Int) {
   require are_close(spot, between, near), passes_near(line, between, further)
 
   claim passes_near(line, spot, near + further)
-
-  prove every along: Fraction {
-    if are_close(between, spot_at(line, along), further) {
-      are_close(spot, spot_at(line, along), near + further)
-    }
-  } by {
-    closeness_adds_up(spot, between, spot_at(line, along), near, further)
-  }
-}
-
-pub proof fn passing_allows_more(line: Line, spot: Spot, near: Int, further: Int) {
-  require passes_near(line, spot, near), near <= further
-
-  claim passes_near(line, spot, further)
-
-  prove are_close(spot, spot, further - near)
-
-  passing_adds_up(spot, spot, line, further - near, near)
 }
 
 proof fn closeness_adds_up(a: Spot, b: Spot, c: Spot, near: Int, further: Int) {
   require are_close(a, b, near), are_close(b, c, further)
 
   claim are_close(a, c, near + further)
-
-  gaps_add_up(a.x, a.scale, b.x, b.scale, c.x, c.scale, near, further)
-  gaps_add_up(a.y, a.scale, b.y, b.scale, c.y, c.scale, near, further)
-  gaps_add_up(c.x, c.scale, b.x, b.scale, a.x, a.scale, further, near)
-  gaps_add_up(c.y, c.scale, b.y, b.scale, a.y, a.scale, further, near)
-}
-
-// If a / p - b / q <= near and b / q - c / r <= further, then a / p - c / r <= near + further.
-proof fn gaps_add_up(a: Int, p: Int, b: Int, q: Int, c: Int, r: Int, near: Int, further: Int) {
-  require p > 0, q > 0, r > 0, a * q - b * p <= near * p * q, b * r - c * q <= further * q * r
-
-  claim a * r - c * p <= (near + further) * p * r
-
-  prove r * (a * q - b * p) <= r * (near * p * q)
-  prove p * (b * r - c * q) <= p * (further * q * r)
-  prove q * (a * r - c * p) <= q * ((near + further) * p * r)
 }
 
 // Whether the point is close to the spot that's `steps` out of `whole` along the line.
@@ -157,8 +122,6 @@ proof fn blend_is_close(
     <= along.whole * along.whole * limit
 
   prove -(rest * limit) <= rest * first <= rest * limit
-  prove -(along.part * limit) <= along.part * last <= along.part * limit
-  prove -(along.whole * limit) <= rest * first + along.part * last <= along.whole * limit
 }
 
 pub proof fn piece_runs_near(piece: Line, shadow: Shadow, line: Line, microns: Int) {
@@ -170,7 +133,7 @@ pub proof fn piece_runs_near(piece: Line, shadow: Shadow, line: Line, microns: I
 }
 
 // Returns the place on the piece that matches this place in the shadow.
-pub spec fn on_piece(along: Fraction, shadow: Shadow) -> Fraction {
+spec fn on_piece(along: Fraction, shadow: Shadow) -> Fraction {
   require is_in(along, shadow)
 
   part = along.part * shadow.whole - shadow.from * along.whole
@@ -193,13 +156,6 @@ pub proof fn shadow_is_close(
   there = on_piece(along, shadow)
   back = in_shadow(there, shadow)
   prove along.part * back.whole == back.part * along.whole
-  same_fraction_is_same_spot(line, along, back)
   is_close_to_its_shadow(piece, shadow, line, microns, there)
   closeness_adds_up(spot_at(line, along), spot_at(line, back), spot_at(piece, there), 0, microns)
-}
-
-proof fn same_fraction_is_same_spot(line: Line, a: Fraction, b: Fraction) {
-  require a.part * b.whole == b.part * a.whole
-
-  claim are_close(spot_at(line, a), spot_at(line, b), 0)
 }

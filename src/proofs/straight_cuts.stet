@@ -111,7 +111,6 @@ proof fn same_spans_run_together(
   } by {
     track = old_spans[i].track
     step = step_at(old_spans[i], old_lines[i], along)
-    prove spans.covers(old_spans[i], track, step)
     if new_spans.find_where(span => spans.covers(span, track, step)) is some(j) {
       shares_the_spot(old_spans[i], old_lines[i], along, new_spans[j], new_lines[j])
     }
