@@ -11,6 +11,10 @@ SPEC.md is silent on these. Each has the answer that the program gives today.
 - **Do free minutes cover the sheet or tube wear?** No, just machine time.
 - **Are overlapping engraving areas duplicates?** No. SPEC.md only removes cuts, so each area is
   swept and charged.
+- **What if a cut is close to a second, and that to a third, but the first and third aren't close?**
+  The longest is kept first, and only what's kept can stand in for another. So level cuts at y = 0,
+  0.005 and 0.01 are charged as two. In such a stack, a cut isn't broken in two to save less than a
+  twentieth of its length.
 
 ## Rules that must always hold
 1. Where my straight cuts overlap with the same settings, I pay for that stretch only once.
@@ -21,14 +25,20 @@ SPEC.md is silent on these. Each has the answer that the program gives today.
    while I have a free one left.
 6. I pay for at least the sheet that my drawing covers, and never for more than one sheet.
 7. The total is the sum of the items, and no item is negative.
+8. A job that can be done gets a quote, and the reason that I'm given for a refusal is true.
+9. Moving my drawing on the page doesn't change its quote.
 
 ## Other rules
 - Two settings are the same if their speed, power and passes are, whatever they're called.
 - A straight cut overlaps a longer one if both its ends are within 0.005 mm of that one's line.
+  Exactly 0.005 mm counts. Of two with the same length, the one that starts further left, or else
+  lower, is kept.
 - Arcs with the same center, radius and settings are merged too.
 - Names of materials and settings have to match exactly. A setting that the material lacks gets no
   quote, and nor does a drawing that burns nothing.
 - A line or an arc of no length takes no time, but counts toward the drawing's size.
+- An area burns nothing if the middle of no row passes through its inside, to the nanometer. If the
+  rest of the drawing burns something, the head still goes to that area and sweeps its rows.
 - Areas are engraved first, from the bottom up. Cuts follow, fastest settings first. Each pass goes
   over all the cuts that share its settings.
 - An outline that crosses itself is filled by the even-odd rule.
@@ -36,4 +46,4 @@ SPEC.md is silent on these. Each has the answer that the program gives today.
 - Lengths, speeds and angles have at most 3 decimal places, and prices 2. More are refused, not
   rounded, and so is an unknown JSON field.
 - So that the arithmetic is exact, coordinates and lengths are limited to a kilometer, prices to a
-  billion, and a job to a billion seconds.
+  billion, and a job to a second under a billion seconds.
