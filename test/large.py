@@ -70,7 +70,7 @@ tangle = [(anywhere(), anywhere()) for _ in range(100_000)]
 check_length("long cuts that cross", tangle, sum(math.dist(*pair) for pair in tangle))
 
 # Each line is 0.004 mm above the last and reaches a micron further, so every other one is needed.
-stack = [([2 * n / 1000, 4 * n / 1000], [(100_000 + n) / 1000, 4 * n / 1000]) for n in range(20_000)]
+stack = [([n / 500, n / 250], [(100_000 + n) / 1000, n / 250]) for n in range(20_000)]
 check_length("a stack of close cuts", stack, sum(math.dist(*pair) for pair in stack[::2]))
 
 circle = [polar(500, i / 100_000) for i in range(100_000)]
