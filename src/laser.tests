@@ -244,6 +244,21 @@ test "moving cuts that are nearly in line doesn't change their quote" (
   expect in_plywood(cuts(moved(lines, origin))) == in_plywood(cuts(lines))
 }
 
+fn scored(lines: [Line]) -> Quote {
+  in_plywood(Drawing { cut: [CutLayer { setting: "score", lines }] })
+}
+
+test "a ring that's drawn again a micron to the side takes no longer" {
+  corners = List.filled_by(60, n => {
+    exact = geometry.direction(geometry.Degrees(6 * n)).scale(100.0)
+    Point(rounded(exact.x), rounded(exact.y))
+  })
+
+  ring = List.filled_by(60, n => Line { from: corners[n], to: corners[(n + 1) % 60] })
+  (once, twice) = (scored(ring), scored(ring + moved(ring, Point(0.001, 0))))
+  expect (twice.seconds.total - once.seconds.total).abs() <= 0.002
+}
+
 test "extreme shapes, speeds and prices are quoted or refused, with no panic" (
   lines: List<Line>,
   arc: Arc?,
