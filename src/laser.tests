@@ -259,6 +259,40 @@ test "a ring that's drawn again a micron to the side takes no longer" {
   expect (twice.seconds.total - once.seconds.total).abs() <= 0.002
 }
 
+// Rounding can move the end of a cut this many microns, in x and in y.
+type Slip = Int where -2 <= it <= 2
+
+// One step to the right along a path, and how the cut that it makes is drawn the second time.
+data Step { rise: Cell, slips: [(Slip, Slip); 4], is_halved: Bool }
+
+fn Step.redrawn(self, cut: Line) -> List<Line> {
+  middle = Point((cut.from.x + cut.to.x).div(2, :down), (cut.from.y + cut.to.y).div(2, :down))
+  ends = List.filled_by(4, at => {
+    (x, y) = @slips[at]
+    moved_point([cut.from, middle, middle, cut.to][at], Point(Mm.units(x), Mm.units(y)))
+  })
+
+  if not @is_halved { return [Line { from: ends[0], to: ends[3] }] }
+  [Line { from: ends[0], to: ends[1] }, Line { from: ends[2], to: ends[3] }]
+}
+
+test "drawing a path again, with its ends rounded differently, adds no time of any kind" (
+  steps: [Step; 8],
+) {
+  unit = each(Mm(1), Mm(10))
+  var path = List<Line>(), again = List<Line>(), from = Point(0, 0)
+  for step in steps {
+    cut = Line { from, to: moved_point(from, Point(unit * 3, unit * (step.rise + 1))) }
+    path.push(cut)
+    again.extend(step.redrawn(cut))
+    from = cut.to
+  }
+
+  // A single needless stop would take 0.05 s.
+  (once, twice) = (scored(path), scored(path + again))
+  expect (twice.seconds.total - once.seconds.total).abs() <= 0.005
+}
+
 test "extreme shapes, speeds and prices are quoted or refused, with no panic" (
   lines: List<Line>,
   arc: Arc?,
