@@ -280,7 +280,10 @@ test "drawing a path again, with its ends rounded differently, adds no time of a
   steps: [Step; 8],
 ) {
   unit = each(Mm(1), Mm(10))
-  var path = List<Line>(), again = List<Line>(), from = Point(0, 0)
+
+  // The path begins at the head's home, or a slip could settle a tie for the nearest cut.
+  var path: List<Line> = [line(-50, -100, 0, 0)]
+  var again = List<Line>(), from = Point(0, 0)
   for step in steps {
     cut = Line { from, to: moved_point(from, Point(unit * 3, unit * (step.rise + 1))) }
     path.push(cut)
