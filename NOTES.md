@@ -17,7 +17,8 @@ SPEC.md is silent on these. Each has the answer that the program gives today.
   twentieth of its length.
 
 ## Rules that must always hold
-1. Where my straight cuts overlap with the same settings, I pay for that stretch only once.
+1. Where my straight cuts overlap with the same settings, I pay for that stretch only once, and
+   not for going back to it either.
 2. Removing duplicates never loses a cut that I drew, or adds one that I didn't.
 3. A material that isn't in the approved table gets no quote.
 4. A drawing that's larger than the bed gets no quote.
@@ -32,7 +33,8 @@ SPEC.md is silent on these. Each has the answer that the program gives today.
 - Two settings are the same if their speed, power and passes are, whatever they're called.
 - A straight cut overlaps a longer one if both its ends are within 0.005 mm of that one's line.
   Exactly 0.005 mm counts. Of two with the same length, the one that starts further left, or else
-  lower, is kept.
+  lower, is kept. An end that sticks out past the kept cut is dropped too, if it's within 0.005 mm
+  of it in x and in y.
 - Arcs with the same center, radius and settings are merged too.
 - Names of materials and settings have to match exactly. A setting that the material lacks gets no
   quote, and nor does a drawing that burns nothing.

@@ -121,7 +121,11 @@ fn uncovered(piece: Line, line: Line, cut: Line, longer: Line) -> List<Line> {
 
   ((first, last), (low, high)) = (ends_along(longer, piece), ends_along(longer, cut))
   if not (is_before(first, high, longer) and is_before(low, last, longer)) { return [piece] }
-  (starts_before, ends_after) = (is_before(first, low, longer), is_before(high, last, longer))
+
+  // An end that's within the tolerance of the cut doesn't stick out. It would leave a crumb, which
+  // has next to no length, but which the head would have to go to and stop for.
+  starts_before = is_before(first, low, longer) and not is_near(first, cut, tolerance)
+  ends_after = is_before(high, last, longer) and not is_near(last, cut, tolerance)
   is_slight = cut.squared_length() < line.squared_length() / (most_gaps * most_gaps)
   if starts_before and ends_after and is_slight { return [piece] }
   from = if starts_before { point_beside(low, line) } else { first }

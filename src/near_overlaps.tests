@@ -10,6 +10,12 @@ test "the part that sticks out carries on from the longer line's end" {
     == [line(0, 0, 30, 10), line(30, 10, 40, 13.333)]
 }
 
+test "an end only sticks out if it's more than 0.005 mm past the longer line" {
+  (past, kept) = each((Mm(0.005), 1), (Mm(0.006), 2))
+  other = each(line(-past, 0.001, 9, 0.001), line(1, 0.001, past + 10, 0.001))
+  expect trim([line(0, 0, 10, 0), other]).size == kept
+}
+
 test "a cut that's beside a line, crosses it or leaves it is kept" {
   other =
     each(line(1, 0.006, 9, 0.006), line(1, -0.01, 9, 0.01), line(0, 0, 9, 0.01), line(5, 0, 5, 1))
