@@ -1,9 +1,6 @@
 import io
 import json
-import /src/drawings { CutLayer, Drawing }
-import /src/geometry { Arc, Point }
-import /src/laser
-import /src/makerspace { Space }
+import laser { Arc, CutLayer, Drawing, Point, Space }
 
 fn main() {
   space = json.decode_strict<Space>(io.read("demo/space.json"))
