@@ -2,10 +2,23 @@
 
 ## Open questions
 SPEC.md is silent on these. Each has the answer that the program gives today.
+- **Is 0.005 mm wide enough for two cuts to count as one?** It covers coordinates with 3 decimal
+  places. With only 2, about two in five slanted overlaps miss it and are charged twice. So are cuts
+  that start together and drift further apart, and arcs whose centers or radii differ by a micron.
+  A wider rule would catch those, but would also merge close lines that were meant to be two.
+- **Should an area that burns nothing be charged?** It is, if the rest of the drawing burns
+  something. The head goes to it and sweeps its rows, so with the demo's plywood a flat outline
+  390 mm high adds 13 minutes. It could be skipped or refused instead.
+- **Should a stray dot count toward the drawing's size?** It does, since it was drawn. One in the far
+  corner of the bed takes a 50 mm square in the demo's plywood from 0.63 to 7.23. It could be
+  ignored instead.
+- **Does moving sideways between an area's rows take time?** No, each row has the same time to turn
+  round. So a thin zigzag across the bed is timed like an upright strip with the same rows, though
+  the head has much further to go. That distance could be charged at the engraving speed.
 - **May a drawing be turned to fit the bed?** No. Turning it changes the grain and the engraving
   time, so that's left to the member. It may be anywhere on the page, since only its size counts.
 - **What if a drawing fits the bed but not the material's sheet?** It gets no quote. The sheet may
-  be laid either way round.
+  be laid either way round, even if it would then overhang the bed.
 - **How much sheet does a job consume?** The upright rectangle around the drawing, with the space's
   margin on each side as far as the sheet reaches. Scraps inside it count as used.
 - **Do free minutes cover the sheet or tube wear?** No, just machine time.
@@ -31,16 +44,17 @@ SPEC.md is silent on these. Each has the answer that the program gives today.
 
 ## Other rules
 - Two settings are the same if their speed, power and passes are, whatever they're called.
-- A straight cut overlaps a longer one if both its ends are within 0.005 mm of that one's line.
+- Straight cuts that are exactly in line, and touch or overlap, are first joined into one.
+- A straight cut then overlaps a longer one if both its ends are within 0.005 mm of that one's line.
   Exactly 0.005 mm counts. Of two with the same length, the one that starts further left, or else
   lower, is kept. An end that sticks out past the kept cut is dropped too, if it's within 0.005 mm
   of it in x and in y.
 - Arcs with the same center, radius and settings are merged too.
 - Names of materials and settings have to match exactly. A setting that the material lacks gets no
   quote, and nor does a drawing that burns nothing.
-- A line or an arc of no length takes no time, but counts toward the drawing's size.
-- An area burns nothing if the middle of no row passes through its inside, to the nanometer. If the
-  rest of the drawing burns something, the head still goes to that area and sweeps its rows.
+- A line or an arc of no length isn't visited. But it counts toward the drawing's size, so it can
+  move the corner that the head travels from.
+- An area burns nothing if the middle of no row passes through its inside, to the nanometer.
 - Areas are engraved first, from the bottom up. Cuts follow, fastest settings first. Each pass goes
   over all the cuts that share its settings.
 - An outline that crosses itself is filled by the even-odd rule.

@@ -16,6 +16,15 @@ test "two squares share their common side" {
   expect merged.sum(cut => cut.length()) == 70.0
 }
 
+test "cuts that are exactly in line are joined before they're compared with a slanted one" {
+  (slanted, level) = (line(0, 0, 100, 0.006), line(0, 0, 80, 0))
+  expect merge([slanted, level]) == [slanted]
+
+  // The level cut is now the longer, and the slanted one ends 0.006 mm from its line.
+  expect merge([slanted, level, line(-50, 0, 0, 0)]) == merge([slanted, line(-50, 0, 80, 0)])
+  expect merge([slanted, line(-50, 0, 80, 0)]).size == 2
+}
+
 expect merge([line(1, 1, 1, 1)]) == []
 expect merge([line(0, 0, 10, 0), line(0, 0.001, 10, 0.001)]) == [line(0, 0, 10, 0)]
 
