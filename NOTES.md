@@ -9,8 +9,8 @@ SPEC.md is silent on these. Each has the answer that the program gives today.
 - **Should an area that burns nothing be charged?** It is, if the rest of the drawing burns
   something. The head goes to it and sweeps its rows, so with the demo's plywood a flat outline
   390 mm high adds 13 minutes. It could be skipped or refused instead.
-- **Should a stray dot count toward the drawing's size?** It does, since it was drawn. One in the far
-  corner of the bed takes a 50 mm square in the demo's plywood from 0.63 to 7.23. It could be
+- **Should a stray dot count toward the drawing's size?** It does, since it was drawn. One across
+  the bed from a 50 mm square takes its price in the demo's plywood from 0.63 to 7.23. It could be
   ignored instead.
 - **Does moving sideways between an area's rows take time?** No, each row has the same time to turn
   round. So a thin zigzag across the bed is timed like an upright strip with the same rows, though

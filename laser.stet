@@ -10,8 +10,6 @@ import ./src/refusals
 import ./src/sheet
 import ./src/timing
 
-pub type Seconds = billing.Seconds
-
 // What the space supplies.
 pub type Space = makerspace.Space
 pub type Material = makerspace.Material
@@ -52,6 +50,7 @@ pub type Power = makerspace.Power
 pub type Passes = makerspace.Passes
 pub type Money = makerspace.Money
 pub type Price = makerspace.Price
+pub type Seconds = billing.Seconds
 pub type JobSeconds = billing.JobSeconds
 pub type Allowance = billing.Allowance
 
