@@ -3,7 +3,7 @@ import ./drawings { Area, CutLayer }
 import ./geometry { Angle, Arc, Dimensions, Length, Line, Mm, Outline, Point }
 import ./makerspace { Acceleration, CutSettings, Price, Speed }
 import ./samples {
-  Cell, GridLine, NearLine, line, moved, moved_point, rectangle, rounded, sample_space,
+  Cell, GridLine, NearLine, line, moved, moved_point, rectangle, ring, rounded, sample_space,
 }
 
 fn cuts(lines: [Line], arcs: [Arc] = []) -> Drawing {
@@ -11,6 +11,13 @@ fn cuts(lines: [Line], arcs: [Arc] = []) -> Drawing {
 }
 
 fn in_plywood(drawing: Drawing) -> Quote { quote(sample_space(), drawing, "plywood") }
+
+const demo_space: Str = embed "../demo/space.json"
+
+fn in_demo(drawing: Drawing, material: Str = "plywood-3mm") -> Quote {
+  space = json.try_decode<Space>(demo_space) else panic("the demo's space is valid")
+  quote(space, drawing, material)
+}
 
 test "a rectangle's quote is as worked out by hand" {
   expect quote(sample_space(), cuts(rectangle(0, 0, 490, 190)), "plywood", 1) == Quote {
@@ -183,6 +190,17 @@ test "at any slant, each stretch is charged once for each of its settings" (
   expect (found.seconds.cutting - stretches.values().sum()).abs() <= Seconds(0.001) * stretches.size
 }
 
+test "a shared slanted edge is charged once, though its ends have two decimal places" {
+  found = in_demo(cuts([line(0, 0, 95.63, 29.24), line(9.56, 2.92, 86.07, 26.31)]))
+  expect found.cut_length == CutLengths { drawn: 180.006, charged: 100 }
+  expect found.seconds.cutting == 6.667
+}
+
+test "a ring that's drawn to three decimal places, and again to two, is charged once" {
+  found = in_demo(cuts(ring(20.0, 1000) + ring(20.0, 1000, places: 2)))
+  expect 124.41 <= found.cut_length.charged <= 126.92
+}
+
 const frame = rectangle(-50, -50, 50, 50)
 
 test "reordering, reversing, halving or repeating cuts changes only the drawn length" (
@@ -249,13 +267,8 @@ fn scored(lines: [Line]) -> Quote {
 }
 
 test "a ring that's drawn again a micron to the side takes no longer" {
-  corners = List.filled_by(60, n => {
-    exact = geometry.direction(geometry.Degrees(6 * n)).scale(100.0)
-    Point(rounded(exact.x), rounded(exact.y))
-  })
-
-  ring = List.filled_by(60, n => Line { from: corners[n], to: corners[(n + 1) % 60] })
-  (once, twice) = (scored(ring), scored(ring + moved(ring, Point(0.001, 0))))
+  path = ring(100.0, 60)
+  (once, twice) = (scored(path), scored(path + moved(path, Point(0.001, 0))))
   expect (twice.seconds.total - once.seconds.total).abs() <= 0.002
 }
 

@@ -1,4 +1,5 @@
 // Values that several modules' tests share.
+import math { tau }
 import ./geometry { Coordinate, Dimensions, Line, Mm, Point }
 import ./makerspace { CutSettings, EngraveSettings, Material, Space }
 
@@ -15,7 +16,21 @@ pub fn rectangle(left: Mm, bottom: Mm, right: Mm, top: Mm) -> List<Line> {
   ]
 }
 
-pub fn rounded(exact: F64) -> Mm { Mm.from_float(exact, :half_even) else panic("it's in range") }
+pub type Places = Int where 2 <= it <= 3
+
+pub fn rounded(exact: F64, places: Places = 3) -> Mm {
+  Mm.from_float(exact.round_to(places), :half_even) else panic("it's in range")
+}
+
+// Equal lines round (0, 0). The first corner is `start` mm round from the x axis.
+pub fn ring(radius: F64, sides: Int, places: Places = 3, start: F64 = 0.0) -> List<Line> {
+  corners = List.filled_by(sides, n => {
+    angle = tau * F64(n) / F64(sides) + start / radius
+    Point(rounded(radius * angle.cos(), places), rounded(radius * angle.sin(), places))
+  })
+
+  List.filled_by(sides, n => Line { from: corners[n], to: corners[(n + 1) % sides] })
+}
 
 pub fn moved_point(point: Point, offset: Point) -> Point {
   Point(point.x + offset.x, point.y + offset.y)
