@@ -1,9 +1,11 @@
+import math { pi }
 import ./billing { Seconds }
 import ./drawings { Area, CutLayer }
 import ./geometry { Angle, Arc, Dimensions, Length, Line, Mm, Outline, Point }
 import ./makerspace { Acceleration, CutSettings, Price, Speed }
 import ./samples {
-  Cell, GridLine, NearLine, line, moved, moved_point, rectangle, ring, rounded, sample_space,
+  Cell, GridLine, NearLine, Places, line, moved, moved_point, rectangle, ring, rounded,
+  sample_space,
 }
 
 fn cuts(lines: [Line], arcs: [Arc] = []) -> Drawing {
@@ -156,12 +158,12 @@ table Setting | group: Int | seconds: Seconds {
 type Ruler = Int where 0 <= it <= 2
 data RuledCut { setting: Setting, ruler: Ruler, from: Cell, to: Cell }
 
-fn RuledCut.layer(self, angle: Angle) -> CutLayer {
+fn RuledCut.layer(self, angle: Angle, places: Places) -> CutLayer {
   along = geometry.direction(angle).scale(10.0)
   ends = [@from, @to].map(mark => {
     x = along.x * F64(mark) - along.y * F64(@ruler) + 100.1234
     y = along.y * F64(mark) + along.x * F64(@ruler) - 7.6545
-    Point(rounded(x), rounded(y))
+    Point(rounded(x, places), rounded(y, places))
   })
 
   CutLayer { setting: @setting.name, lines: [Line { from: ends[0], to: ends[1] }] }
@@ -178,16 +180,17 @@ test "at any slant, each stretch is charged once for each of its settings" (
     }
   }
 
-  drawing = Drawing { cut: drawn.map(cut => cut.layer(angle)) }
+  // Rounding its ends can change a stretch by up to one and a half of the last place.
+  (places, mm, seconds) = each((3, Mm(0.002), Seconds(0.001)), (2, Mm(0.02), Seconds(0.002)))
+  drawing = Drawing { cut: drawn.map(cut => cut.layer(angle, places)) }
   if stretches.is_empty() {
     expect in_plywood(drawing) fails :nothing_to_do
     return
   }
 
-  // Rounding its ends can change a stretch by up to 0.0015 mm.
   found = in_plywood(drawing)
-  expect (found.cut_length.charged - Mm(10) * stretches.size).abs() <= Mm(0.002) * stretches.size
-  expect (found.seconds.cutting - stretches.values().sum()).abs() <= Seconds(0.001) * stretches.size
+  expect (found.cut_length.charged - Mm(10) * stretches.size).abs() <= mm * stretches.size
+  expect (found.seconds.cutting - stretches.values().sum()).abs() <= seconds * stretches.size
 }
 
 test "a shared slanted edge is charged once, though its ends have two decimal places" {
@@ -262,14 +265,35 @@ test "moving cuts that are nearly in line doesn't change their quote" (
   expect in_plywood(cuts(moved(lines, origin))) == in_plywood(cuts(lines))
 }
 
+// The bed and the sheet are large enough for any of these tests' paths.
 fn scored(lines: [Line]) -> Quote {
-  in_plywood(Drawing { cut: [CutLayer { setting: "score", lines }] })
+  var space = Space { ..sample_space(), bed: Dimensions { width: 3000, height: 3000 } }
+  space.materials["plywood"].sheet = space.bed
+  quote(space, Drawing { cut: [CutLayer { setting: "score", lines }] }, "plywood")
 }
 
 test "a ring that's drawn again a micron to the side takes no longer" {
   path = ring(100.0, 60)
   (once, twice) = (scored(path), scored(path + moved(path, Point(0.001, 0))))
   expect (twice.seconds.total - once.seconds.total).abs() <= 0.002
+}
+
+type Sides = Int where 30 <= it <= 400
+type SideMicrons = Int where 100 <= it <= 20_000
+
+fn radius_for(sides: Sides, side: F64) -> F64 { side / 2.0 / (pi / F64(sides)).sin() }
+
+test "a curve pays for its length and its time, drawn once or again with other rounding" (
+  sides: Sides,
+  microns: SideMicrons,
+  start: u8,
+) {
+  side = each(0.1, F64(microns) / 1000.0)
+  radius = radius_for(sides, side)
+  (fine, coarse) = (ring(radius, sides, 3, F64(start)), ring(radius, sides, 2, F64(start)))
+  found = scored(each(fine, coarse, fine + coarse))
+  expect 0.99 <= F64(found.cut_length.charged) / (side * F64(sides)) <= 1.01
+  expect F64(found.seconds.cornering) <= F64(scored(coarse).seconds.cornering) * 1.1 + 0.005
 }
 
 // Rounding can move the end of a cut this many microns, in x and in y.

@@ -1,4 +1,5 @@
-import ./samples { GridLine, line, rectangle }
+import ./geometry { Angle, direction }
+import ./samples { GridLine, Places, line, rectangle, rounded }
 
 test "lines that overlap or touch become one, whichever way they were drawn" {
   expect merge([line(0, 0, 10, 0), line(15, 0, 5, 0)]) == [line(0, 0, 15, 0)]
@@ -67,4 +68,27 @@ test "each stretch of a grid is cut once if it was drawn, and otherwise never" (
 test "trimming leaves lines that are clearly apart alone" (grid: List<GridLine>) {
   drawn = grid.map(each => each.scaled(0.1))
   expect merge(drawn) == merge_exact(drawn)
+}
+
+type Mark = Int where 0 <= it <= 30
+
+test "each stretch of a slant is cut once, however long the cuts and however they're rounded" (
+  angle: Angle,
+  marks: List<(Mark, Mark, Places)>,
+) {
+  (heading, unit) = (direction(angle), each(0.2137, 1.0471, 13.3713))
+  merged = merge(marks.map(((from, to, places)) => {
+    (a, b) = (heading.scale(unit * F64(from)), heading.scale(unit * F64(to)))
+    line(rounded(a.x, places), rounded(a.y, places), rounded(b.x, places), rounded(b.y, places))
+  }))
+
+  for mark in 0..30 {
+    middle = unit * (F64(mark) + 0.5)
+    times_drawn = marks.count(((from, to, _)) => min(from, to) <= mark < max(from, to))
+    times_cut = merged.count(cut => {
+      (cut.from.vector().dot(heading) < middle) != (cut.to.vector().dot(heading) < middle)
+    })
+
+    expect times_cut == min(times_drawn, 1)
+  }
 }
