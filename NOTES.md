@@ -2,10 +2,6 @@
 
 ## Open questions
 SPEC.md is silent on these. Each has the answer that the program gives today.
-- **Is 0.005 mm wide enough for two cuts to count as one?** It covers coordinates with 3 decimal
-  places. With only 2, about two in five slanted overlaps miss it and are charged twice. So are cuts
-  that start together and drift further apart, and arcs whose centers or radii differ by a micron.
-  A wider rule would catch those, but would also merge close lines that were meant to be two.
 - **Should an area that burns nothing be charged?** It is, if the rest of the drawing burns
   something. The head goes to it and sweeps its rows, so with the demo's plywood a flat outline
   390 mm high adds 13 minutes. It could be skipped or refused instead.
@@ -26,12 +22,12 @@ SPEC.md is silent on these. Each has the answer that the program gives today.
   swept and charged.
 - **What if a cut is close to a second, and that to a third, but the first and third aren't close?**
   The longest is kept first, and only what's kept can stand in for another. So level cuts at y = 0,
-  0.005 and 0.01 are charged as two. In such a stack, a cut isn't broken in two to save less than a
+  0.03 and 0.06 are charged as two. In such a stack, a cut isn't broken in two to save less than a
   twentieth of its length.
 
 ## Rules that must always hold
 1. Where my straight cuts overlap with the same settings, I pay for that stretch only once, and
-   not for going back to it either.
+   not for going back to it either, even if their ends were rounded to two decimal places.
 2. Removing duplicates never loses a cut that I drew, or adds one that I didn't.
 3. A material that isn't in the approved table gets no quote.
 4. A drawing that's larger than the bed gets no quote.
@@ -45,9 +41,9 @@ SPEC.md is silent on these. Each has the answer that the program gives today.
 ## Other rules
 - Two settings are the same if their speed, power and passes are, whatever they're called.
 - Straight cuts that are exactly in line, and touch or overlap, are first joined into one.
-- A straight cut then overlaps a longer one if both its ends are within 0.005 mm of that one's line.
-  Exactly 0.005 mm counts. Of two with the same length, the one that starts further left, or else
-  lower, is kept. An end that sticks out past the kept cut is dropped too, if it's within 0.005 mm
+- A straight cut then overlaps a longer one if both its ends are within 0.03 mm of that one's line.
+  Exactly 0.03 mm counts. Of two with the same length, the one that starts further left, or else
+  lower, is kept. An end that sticks out past the kept cut is dropped too, if it's within 0.03 mm
   of it in x and in y.
 - Arcs with the same center, radius and settings are merged too.
 - Names of materials and settings have to match exactly. A setting that the material lacks gets no

@@ -245,13 +245,25 @@ test "moving a drawing on the page doesn't change its quote" (
     == in_plywood(drawing_at(Point(0, 0), lines, arcs))
 }
 
-test "cuts 0.005 mm apart are one, and 0.006 mm apart are two, anywhere on the page" {
-  (gap, charged) = each((Mm(0.005), Mm(100)), (Mm(-0.005), Mm(100)), (Mm(0.006), Mm(200)))
+test "cuts 0.03 mm apart are one, and 0.031 mm apart are two, anywhere on the page" {
+  (gap, charged) = each((Mm(0.03), Mm(100)), (Mm(-0.03), Mm(100)), (Mm(0.031), Mm(200)))
   place = each(Mm(0), Mm(7), Mm(100.1), Mm(-333.333), Mm(999_899.9))
   level = [line(0, 0, 100, 0), line(0, gap, 100, gap)]
   upright = [line(0, 0, 0, 100), line(gap, 0, gap, 100)]
   drawn = moved(each(level, upright), Point(place, place))
   expect in_plywood(cuts(drawn)).cut_length == CutLengths { drawn: 200, charged }
+}
+
+test "in a stack of level cuts, only one that's kept stands in for another" {
+  (count, gap, charged) = each((3, Mm(0.03), Mm(200)), (21, Mm(0.05), Mm(2100)))
+  stack = List.filled_by(count, n => line(0, gap * n, 100, gap * n))
+  expect in_demo(cuts(stack)).cut_length.charged == charged
+}
+
+test "cuts that start together are one, unless they drift more than 0.03 mm apart" {
+  close = [line(0, 0, 100, 0.006), line(0, 0, 80, 0), line(-50, 0, 0, 0)]
+  expect in_demo(cuts(close)).cut_length.charged == 150
+  expect in_demo(cuts([line(0, 0, 100, 0), line(0, 0, 80, 0.1)])).cut_length.charged == 180
 }
 
 test "moving cuts that are nearly in line doesn't change their quote" (

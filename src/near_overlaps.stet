@@ -1,6 +1,6 @@
-// Two cuts along one slanted line are seldom exactly in line once their ends have been rounded to
-// microns. This removes those overlaps. It decides in whole microns, so the answer doesn't depend
-// on where the cuts are on the page.
+// Two cuts along one slanted line are seldom exactly in line once their ends have been rounded.
+// This removes those overlaps. It decides in whole microns, so the answer doesn't depend on where
+// the cuts are on the page.
 part proofs/near_overlaps
 
 import vectors { vec2 }
@@ -8,9 +8,9 @@ import ./geometry { Line, Mm, Point, Vector }
 import ./nearness { Fraction, Shadow, all_run_near, is_reached, passes_near, runs_near, spot_at }
 import ./point_index { PointIndex }
 
-// In microns. Rounding can put the end of a cut up to 3 microns to the side of a longer one that it
-// overlaps. A laser's beam is some 100 microns wide.
-const tolerance = 5
+// In microns. Rounding to two decimal places can put the end of a cut up to 29 microns to the side
+// of a longer one that it overlaps. A laser's beam is some 100 microns wide.
+const tolerance = 30
 
 // In microns. What's left of a cut is within the tolerance of it, and so is a cut that overlaps it,
 // and what's left of that.
@@ -23,9 +23,9 @@ const most_gaps = 20
 // Returns the lines, less each part that runs along what's kept of a longer line. A part that has
 // been dropped mustn't stand in for another, or a stack of close lines would shrink to one.
 pub fn trim(drawn: [Line]) -> List<Line> {
-  // Nothing is lost, to within 0.02 mm, and nothing is added, to within 0.005 mm.
-  claim all_run_near(drawn, result, 20)
-  claim all_run_near(result, drawn, 5)
+  // Nothing is lost, to within 0.12 mm, and nothing is added, to within 0.03 mm.
+  claim all_run_near(drawn, result, 120)
+  claim all_run_near(result, drawn, 30)
 
   lines = drawn
     .filter(line => line.from != line.to)
@@ -40,7 +40,7 @@ pub fn trim(drawn: [Line]) -> List<Line> {
   for id, line in lines {
     invariant pieces.size == lines.size and every i in 0..id { pieces[i].is_empty() }
     invariant every i in 0..lines.size { accounts_for(pieces[i], lines[i], kept) }
-    invariant all_run_near(kept, lines, 5)
+    invariant all_run_near(kept, lines, 30)
 
     if pieces[id].is_empty() { continue }
     spec kept_before = kept
@@ -57,7 +57,7 @@ pub fn trim(drawn: [Line]) -> List<Line> {
     }
   }
 
-  prove every i in 0..lines.size { runs_near(lines[i], kept, 20) }
+  prove every i in 0..lines.size { runs_near(lines[i], kept, 120) }
 
   kept
 }
@@ -115,7 +115,7 @@ fn uncovered(piece: Line, line: Line, cut: Line, longer: Line) -> List<Line> {
   claim are_pieces(result, line)
   claim every along: Fraction {
     if stands_for(piece, line, along) {
-      any_stands_for(result, line, along) or passes_near(cut, spot_at(line, along), 20)
+      any_stands_for(result, line, along) or passes_near(cut, spot_at(line, along), 120)
     }
   }
 

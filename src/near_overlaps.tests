@@ -10,63 +10,64 @@ test "the part that sticks out carries on from the longer line's end" {
     == [line(0, 0, 30, 10), line(30, 10, 40, 13.333)]
 }
 
-test "an end only sticks out if it's more than 0.005 mm past the longer line" {
-  (past, kept) = each((Mm(0.005), 1), (Mm(0.006), 2))
+test "an end only sticks out if it's more than 0.03 mm past the longer line" {
+  (past, kept) = each((Mm(0.03), 1), (Mm(0.031), 2))
   other = each(line(-past, 0.001, 9, 0.001), line(1, 0.001, past + 10, 0.001))
   expect trim([line(0, 0, 10, 0), other]).size == kept
 }
 
 test "a cut that's beside a line, crosses it or leaves it is kept" {
   other =
-    each(line(1, 0.006, 9, 0.006), line(1, -0.01, 9, 0.01), line(0, 0, 9, 0.01), line(5, 0, 5, 1))
+    each(line(1, 0.031, 9, 0.031), line(1, -0.06, 9, 0.06), line(0, 0, 9, 0.06), line(5, 0, 5, 1))
   expect trim([line(0, 0, 10, 0), other]) == [line(0, 0, 10, 0), other]
 }
 
 test "the tolerance is measured at a right angle to a slanted line, anywhere on the page" {
-  // (0.003, 0.004) is exactly 0.005 mm to the side, and (0.002, 0.005) is 0.0052 mm.
-  (x, y, kept) = each((Mm(0.003), Mm(0.004), 1), (Mm(0.002), Mm(0.005), 2))
+  // (0.018, 0.024) is exactly 0.03 mm to the side, and (0.017, 0.025) is 0.0302 mm.
+  (x, y, kept) = each((Mm(0.018), Mm(0.024), 1), (Mm(0.017), Mm(0.025), 2))
   place = each(Mm(0), Mm(100.1), Mm(-999_899.9))
   drawn = [line(0, 0, 80, -60), line(8 + x, y - 6, 40, -30)]
   expect trim(moved(drawn, Point(place, place))).size == kept
 }
 
 test "the tolerance is exact on the longest lines" {
-  (y, kept) = each((Mm(0.005), 1), (Mm(0.006), 2))
+  (y, kept) = each((Mm(0.03), 1), (Mm(0.031), 2))
   expect trim([line(-1_000_000, 0, 1_000_000, 0), line(999_999, 0, 1_000_000, y)]).size == kept
 }
 
 test "lines that are smaller than the tolerance are handled" (grid: List<GridLine>) {
-  expect trim(grid.map(each => each.scaled(0.002))).all(cut => cut.from != cut.to)
+  unit = each(Mm(0.002), Mm(0.012))
+  expect trim(grid.map(each => each.scaled(unit))).all(cut => cut.from != cut.to)
 }
 
 test "a stack of lines that are each close to the next doesn't shrink to one" {
-  // They fill a band 4 mm high, and each reaches a little further right than the last.
+  // They fill a band 24 mm high, and each reaches a little further right than the last.
   stack = List.filled_by(1000, n => {
-    line(Mm(0.02) * n, Mm(0.004) * n, Mm(0.01) * n + 100, Mm(0.004) * n)
+    line(Mm(0.12) * n, Mm(0.024) * n, Mm(0.06) * n + 600, Mm(0.024) * n)
   })
 
-  crossing_the_middle = trim(stack).filter(cut => cut.bounds().left < 50 < cut.bounds().right)
+  crossing_the_middle = trim(stack).filter(cut => cut.bounds().left < 300 < cut.bounds().right)
   expect crossing_the_middle.size == 500
   expect trim(stack).size == 1000
 }
 
 test "a line keeps the part that's only beside a dropped part of a longer one" {
-  expect trim([line(0, 0, 100, 0), line(90, 0.005, 150, 0.005), line(95, 0.01, 152, 0.01)]) == [
+  expect trim([line(0, 0, 100, 0), line(90, 0.03, 150, 0.03), line(95, 0.06, 152, 0.06)]) == [
     line(0, 0, 100, 0),
-    line(100, 0, 150, 0.005),
-    line(95, 0.01, 100, 0.01),
-    line(150, 0.005, 152, 0.01),
+    line(100, 0, 150, 0.03),
+    line(95, 0.06, 100, 0.06),
+    line(150, 0.03, 152, 0.06),
   ]
 }
 
 test "a line isn't broken in two for less than a twentieth of its length" {
   // All that's kept of the second line starts at x = 100, and is beside the middle of the third.
   (end, pieces) = each((Mm(102), 2), (Mm(101.999), 1))
-  kept = trim([line(0, 0, 100, 0), line(50, 0.005, end, 0.005), line(80, 0.01, 120, 0.01)])
+  kept = trim([line(0, 0, 100, 0), line(50, 0.03, end, 0.03), line(80, 0.06, 120, 0.06)])
   expect kept.size == 2 + pieces
 }
 
-type Level = Int where 0 <= it <= 16
+type Level = Int where 0 <= it <= 96
 type Post = Int where 0 <= it <= 12
 
 test "level lines agree with a model that takes each stretch in turn" (
@@ -82,7 +83,7 @@ test "level lines agree with a model that takes each stretch in turn" (
   for post in 0..12 {
     var levels = List<Int>()
     for (from, to, level) in longest_first {
-      if from <= post < to and levels.all(other => (other - level).abs() > 5) { levels.push(level) }
+      if from <= post < to and levels.all(each => (each - level).abs() > 30) { levels.push(level) }
     }
 
     x = Mm(10 * post + 5)

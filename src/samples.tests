@@ -48,9 +48,9 @@ pub fn GridLine.scaled(self, unit: Mm) -> Line {
   line(unit * @x1, unit * @y1, unit * @x2, unit * @y2)
 }
 
-// These run along one slant, a few microns to either side, so they're often at the edge of being in
+// These run along one slant, a little to either side, so they're often at the edge of being in
 // line. Many have the same length.
-pub type Nudge = Int where -6 <= it <= 6
+pub type Nudge = Int where -31 <= it <= 31
 pub data NearLine { from: Cell, to: Cell, from_nudge: Nudge, to_nudge: Nudge }
 
 pub fn NearLine.along(self, run: Mm, rise: Mm) -> Line {

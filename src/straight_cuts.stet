@@ -25,17 +25,17 @@ pub fn merge(lines: [Line]) -> List<Line> {
   merged = merge_exact(trimmed)
 
   // Only the trimming moves anything, so its bounds hold for all three.
-  proof nearness.runs_add_up(lines, joined, trimmed, 0, 20)
-  proof nearness.runs_add_up(lines, trimmed, merged, 20, 0)  // Nothing is lost.
-  proof nearness.runs_add_up(merged, trimmed, joined, 0, 5)
-  proof nearness.runs_add_up(merged, joined, lines, 5, 0)  // Nothing is added.
+  proof nearness.runs_add_up(lines, joined, trimmed, 0, 120)
+  proof nearness.runs_add_up(lines, trimmed, merged, 120, 0)  // Nothing is lost.
+  proof nearness.runs_add_up(merged, trimmed, joined, 0, 30)
+  proof nearness.runs_add_up(merged, joined, lines, 30, 0)  // Nothing is added.
   merged
 }
 
-// No two merged lines overlap. They pass within 0.02 mm of every spot that was drawn, and are never
-// more than 0.005 mm from one.
+// No two merged lines overlap. They pass within 0.12 mm of every spot that was drawn, and are never
+// more than 0.03 mm from one.
 pub spec fn has_each_cut_once(merged: [Line], drawn: [Line]) -> Bool {
-  has_no_overlap(merged) and all_run_near(drawn, merged, 20) and all_run_near(merged, drawn, 5)
+  has_no_overlap(merged) and all_run_near(drawn, merged, 120) and all_run_near(merged, drawn, 30)
 }
 
 // Joins the lines that are exactly in line, and overlap or touch.

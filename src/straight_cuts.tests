@@ -8,7 +8,7 @@ test "lines that overlap or touch become one, whichever way they were drawn" {
 }
 
 test "lines that cross, run side by side or leave a gap are all kept" {
-  other = each(line(5, -5, 5, 5), line(0, 0.006, 10, 0.006), line(10.001, 0, 20, 0))
+  other = each(line(5, -5, 5, 5), line(0, 0.031, 10, 0.031), line(10.001, 0, 20, 0))
   expect merge([line(0, 0, 10, 0), other]).size == 2
 }
 
@@ -18,10 +18,10 @@ test "two squares share their common side" {
 }
 
 test "cuts that are exactly in line are joined before they're compared with a slanted one" {
-  (slanted, level) = (line(0, 0, 100, 0.006), line(0, 0, 80, 0))
+  (slanted, level) = (line(0, 0, 100, 0.031), line(0, 0, 80, 0))
   expect merge([slanted, level]) == [slanted]
 
-  // The level cut is now the longer, and the slanted one ends 0.006 mm from its line.
+  // The level cut is now the longer, and the slanted one ends 0.031 mm from its line.
   expect merge([slanted, level, line(-50, 0, 0, 0)]) == merge([slanted, line(-50, 0, 80, 0)])
   expect merge([slanted, line(-50, 0, 80, 0)]).size == 2
 }
@@ -66,7 +66,7 @@ test "each stretch of a grid is cut once if it was drawn, and otherwise never" (
 }
 
 test "trimming leaves lines that are clearly apart alone" (grid: List<GridLine>) {
-  drawn = grid.map(each => each.scaled(0.1))
+  drawn = grid.map(each => each.scaled(0.6))
   expect merge(drawn) == merge_exact(drawn)
 }
 

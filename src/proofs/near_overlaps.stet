@@ -32,8 +32,8 @@ spec fn shadow(piece: Line, line: Line) -> Shadow {
 spec fn is_piece(piece: Line, line: Line) -> Bool {
   line.from != line.to
     and piece.from != piece.to
-    and is_beside(piece.from, line, 5)
-    and is_beside(piece.to, line, 5)
+    and is_beside(piece.from, line, 30)
+    and is_beside(piece.to, line, 30)
 }
 
 spec fn are_pieces(pieces: [Line], line: Line) -> Bool {
@@ -50,7 +50,7 @@ spec fn any_stands_for(pieces: [Line], line: Line, along: Fraction) -> Bool {
 
 spec fn accounts_for(pieces: [Line], line: Line, kept: [Line]) -> Bool {
   are_pieces(pieces, line) and every along: Fraction {
-    any_stands_for(pieces, line, along) or is_reached(spot_at(line, along), kept, 20)
+    any_stands_for(pieces, line, along) or is_reached(spot_at(line, along), kept, 120)
   }
 }
 
@@ -58,7 +58,7 @@ spec fn accounts_for(pieces: [Line], line: Line, kept: [Line]) -> Bool {
 spec fn is_trimmed(before: [Line], after: [Line], line: Line, cuts: [Line]) -> Bool {
   are_pieces(after, line) and every along: Fraction {
     if any_stands_for(before, line, along) {
-      any_stands_for(after, line, along) or is_reached(spot_at(line, along), cuts, 20)
+      any_stands_for(after, line, along) or is_reached(spot_at(line, along), cuts, 120)
     }
   }
 }
@@ -74,8 +74,8 @@ proof fn whole_line_is_a_piece(line: Line, pieces: [Line], kept: [Line]) {
 proof fn pieces_run_near(pieces: [Line], line: Line, lines: [Line]) {
   require are_pieces(pieces, line), lines.has(line)
 
-  claim every piece in pieces { runs_near(piece, lines, 5) } by {
-    nearness.piece_runs_near(piece, shadow(piece, line), line, 5)
+  claim every piece in pieces { runs_near(piece, lines, 30) } by {
+    nearness.piece_runs_near(piece, shadow(piece, line), line, 30)
   }
 }
 
@@ -84,9 +84,9 @@ proof fn kept_pieces_account(pieces: [Line], line: Line, before: [Line], after: 
 
   claim accounts_for([], line, after)
 
-  prove every along: Fraction { is_reached(spot_at(line, along), after, 20) } by {
+  prove every along: Fraction { is_reached(spot_at(line, along), after, 120) } by {
     if pieces.first_where(piece => stands_for(piece, line, along)) is some(piece) {
-      nearness.shadow_is_close(piece, shadow(piece, line), line, 5, along)
+      nearness.shadow_is_close(piece, shadow(piece, line), line, 30, along)
     }
   }
 }
@@ -94,13 +94,13 @@ proof fn kept_pieces_account(pieces: [Line], line: Line, before: [Line], after: 
 proof fn dropped_stretch_is_near(from: Point, to: Point, line: Line, cut: Line) {
   spec dropped = Line { from, to }
 
-  require is_beside(from, line, 5), is_beside(to, line, 5)
-  require is_beside(from, cut, 15), is_beside(to, cut, 15), cut.from != cut.to
+  require is_beside(from, line, 30), is_beside(to, line, 30)
+  require is_beside(from, cut, 90), is_beside(to, cut, 90), cut.from != cut.to
 
   claim every along: Fraction {
-    if stands_for(dropped, line, along) { passes_near(cut, spot_at(line, along), 20) }
+    if stands_for(dropped, line, along) { passes_near(cut, spot_at(line, along), 120) }
   } by {
-    nearness.shadow_is_close(dropped, shadow(dropped, line), line, 5, along)
-    nearness.piece_runs_near(dropped, shadow(dropped, cut), cut, 15)
+    nearness.shadow_is_close(dropped, shadow(dropped, line), line, 30, along)
+    nearness.piece_runs_near(dropped, shadow(dropped, cut), cut, 90)
   }
 }
