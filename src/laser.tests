@@ -308,6 +308,28 @@ test "a curve pays for its length and its time, drawn once or again with other r
   expect F64(found.seconds.cornering) <= F64(scored(coarse).seconds.cornering) * 1.1 + 0.005
 }
 
+test "a fine curve pays for its length, though its copy starts a little further round" {
+  found = scored(ring(2.0, 125) + ring(2.0, 125, start: 0.025))
+  expect 12.44 <= found.cut_length.charged <= 12.69
+}
+
+test "a fine curve pays for its length and its time, wherever its copy's corners are" (
+  sides: Sides,
+  microns_round: u8,
+  places: Places,
+  aside: (Cell, Cell),
+) {
+  radius = radius_for(sides, 0.1)
+  again = moved(
+    ring(radius, sides, places, F64(microns_round) / 1000.0),
+    Point(Mm(0.002) * aside.0, Mm(0.002) * aside.1),
+  )
+
+  found = scored(ring(radius, sides) + again)
+  expect 0.99 <= F64(found.cut_length.charged) / (0.1 * F64(sides)) <= 1.01
+  expect F64(found.seconds.cornering) <= F64(scored(again).seconds.cornering) * 1.1 + 0.005
+}
+
 // Rounding can move the end of a cut this many microns, in x and in y.
 type Slip = Int where -2 <= it <= 2
 
