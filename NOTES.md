@@ -22,8 +22,8 @@ SPEC.md is silent on these. Each has the answer that the program gives today.
   swept and charged.
 - **What if a cut is close to a second, and that to a third, but the first and third aren't close?**
   The longest is kept first, and only what's kept can stand in for another. So level cuts at y = 0,
-  0.03 and 0.06 are charged as two. In such a stack, a cut isn't broken in two to save less than a
-  twentieth of its length.
+  0.03 and 0.06 are charged as two. In such a stack, a cut of 10 mm or more isn't broken in two to
+  save less than a twentieth of its length.
 
 ## Rules that must always hold
 1. Where my straight cuts overlap with the same settings, I pay for that stretch only once, and
@@ -37,6 +37,8 @@ SPEC.md is silent on these. Each has the answer that the program gives today.
 7. The total is the sum of the items, and no item is negative.
 8. A job that can be done gets a quote, and the reason that I'm given for a refusal is true.
 9. Moving my drawing on the page doesn't change its quote.
+10. A curve of lines 0.1 mm or longer pays for its length to within 1%, whether I draw it once or
+    twice.
 
 ## Other rules
 - Two settings are the same if their speed, power and passes are, whatever they're called.
@@ -45,6 +47,8 @@ SPEC.md is silent on these. Each has the answer that the program gives today.
   Exactly 0.03 mm counts. Of two with the same length, the one that starts further left, or else
   lower, is kept. An end that sticks out past the kept cut is dropped too, if it's within 0.03 mm
   of it in x and in y.
+- Where cuts overlap, the longest is kept first. But a cut under 10 mm brings with it all the others
+  under 10 mm that are joined to it end to end, so that one copy of a curve is kept whole.
 - Arcs with the same center, radius and settings are merged too.
 - Names of materials and settings have to match exactly. A setting that the material lacks gets no
   quote, and nor does a drawing that burns nothing.

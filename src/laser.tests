@@ -5,7 +5,7 @@ import ./geometry { Angle, Arc, Dimensions, Length, Line, Mm, Outline, Point }
 import ./makerspace { Acceleration, CutSettings, Price, Speed }
 import ./samples {
   Cell, GridLine, NearLine, Places, line, moved, moved_point, rectangle, ring, rounded,
-  sample_space,
+  sample_space, touches,
 }
 
 fn cuts(lines: [Line], arcs: [Arc] = []) -> Drawing {
@@ -325,9 +325,24 @@ test "a fine curve pays for its length and its time, wherever its copy's corners
     Point(Mm(0.002) * aside.0, Mm(0.002) * aside.1),
   )
 
-  found = scored(ring(radius, sides) + again)
+  first = ring(radius, sides)
+  found = scored(first + again)
   expect 0.99 <= F64(found.cut_length.charged) / (0.1 * F64(sides)) <= 1.01
-  expect F64(found.seconds.cornering) <= F64(scored(again).seconds.cornering) * 1.1 + 0.005
+
+  // Copies that meet exactly are joined into one path. That can leave a seam, and a stop of 0.05 s.
+  extra = F64(found.seconds.cornering) - F64(scored(again).seconds.cornering) * 1.1
+  expect extra <= 0.005 or (extra <= 0.055 and (meets(first, again) or meets(again, first)))
+}
+
+fn meets(path: [Line], other: [Line]) -> Bool {
+  path.any(side => other.any(cut => touches(cut, side.from.x.units, side.from.y.units)))
+}
+
+test "copies of a fine curve that are joined by an exact overlap have one seam" {
+  radius = radius_for(100, 0.1)
+  found = scored(ring(radius, 100) + moved(ring(radius, 100, 2, 0.247), Point(0.004, -0.004)))
+  expect 9.9 <= found.cut_length.charged <= 10.1
+  expect found.seconds.cornering <= 0.1
 }
 
 // Rounding can move the end of a cut this many microns, in x and in y.

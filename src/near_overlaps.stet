@@ -5,6 +5,7 @@ part proofs/near_overlaps
 
 import vectors { vec2 }
 import ./geometry { Line, Mm, Point, Vector }
+import ./keeping_order { is_short }
 import ./nearness { Fraction, Shadow, all_run_near, is_reached, passes_near, runs_near, spot_at }
 import ./point_index { PointIndex }
 
@@ -16,21 +17,19 @@ const tolerance = 30
 // and what's left of that.
 const dropping_distance = 3 * tolerance
 
-// A line is only broken in two to drop at least a twentieth of it. Otherwise each line in a stack
-// of close ones could be left in more pieces than the last.
+// A long line is only broken in two to drop at least a twentieth of it. Otherwise each line in a
+// stack of close ones could be left in more pieces than the last. A short one hasn't room for many.
 const most_gaps = 20
 
-// Returns the lines, less each part that runs along what's kept of a longer line. A part that has
+// Returns the lines, less each part that runs along what's kept of an earlier one. A part that has
 // been dropped mustn't stand in for another, or a stack of close lines would shrink to one.
 pub fn trim(drawn: [Line]) -> List<Line> {
   // Nothing is lost, to within 0.12 mm, and nothing is added, to within 0.03 mm.
   claim all_run_near(drawn, result, 120)
   claim all_run_near(result, drawn, 30)
 
-  lines = drawn
-    .filter(line => line.from != line.to)
-    .sorted_by(line => (-line.squared_length(), line.from, line.to))
-  var shorter = PointIndex(lines.map(middle))
+  lines = keeping_order.of(drawn.filter(line => line.from != line.to))
+  var middles = PointIndex(lines.map(middle))
   var pieces: List<List<Line>> = lines.map(line => [line])
   var kept = List<Line>()
   prove every i in 0..lines.size { accounts_for(pieces[i], lines[i], kept) } by {
@@ -38,22 +37,31 @@ pub fn trim(drawn: [Line]) -> List<Line> {
   }
 
   for id, line in lines {
-    invariant pieces.size == lines.size and every i in 0..id { pieces[i].is_empty() }
+    invariant pieces.size == lines.size and every i in 0..id { are_kept(pieces[i], kept) }
     invariant every i in 0..lines.size { accounts_for(pieces[i], lines[i], kept) }
     invariant all_run_near(kept, lines, 30)
 
     if pieces[id].is_empty() { continue }
+
+    // Two lines are compared at the longer one's turn, and the later of them gives way.
+    shorter = shorter_in_line(middles, lines, line)
+    for other in shorter {
+      if other >= id or not is_shorter(lines[other], line) { continue }
+      pieces[id] = left_over(pieces[id], line, pieces[other], lines[other])
+    }
+
     spec kept_before = kept
-    cuts = replace(edit pieces[id], [])
+    cuts = pieces[id]
     kept.extend(cuts)
     proof pieces_run_near(cuts, line, lines)
     proof kept_pieces_account(cuts, line, kept_before, kept)
 
-    shorter.remove(id)
-    for other in candidates(shorter, line) {
-      if not is_in_line(lines[other], line) { continue }
+    // A short line may still have to be found by a longer one.
+    if cuts.is_empty() or not is_short(line) { middles.remove(id) }
+    for other in shorter {
+      if other <= id { continue }
       pieces[other] = left_over(pieces[other], lines[other], cuts, line)
-      if pieces[other].is_empty() { shorter.remove(other) }
+      if pieces[other].is_empty() { middles.remove(other) }
     }
   }
 
@@ -68,12 +76,17 @@ fn middle(line: Line) -> Vector {
     .scale(0.5)
 }
 
-// If a shorter line overlaps this one, its middle is within half a length of this one's ends. The
-// search is wider than it has to be, so that its floats never decide anything.
-fn candidates(middles: PointIndex, line: Line) -> List<Int> {
+// Returns the ids of the nearby lines that are in line with this one, and no longer than it. If one
+// overlaps it, that one's middle is within half a length of its ends. The search is wider than it
+// has to be, so that its floats never decide anything.
+fn shorter_in_line(middles: PointIndex, lines: [Line], line: Line) -> List<Int> {
   run = vec2(F64(line.run()), F64(line.rise()))
   middles.along(middle(line) - run, middle(line) + run, F64(2 * tolerance))
+    .filter(id => is_in_line(lines[id], line) and not is_shorter(line, lines[id]))
+    .sorted()
 }
+
+fn is_shorter(a: Line, b: Line) -> Bool { a.squared_length() < b.squared_length() }
 
 // Whether both ends of `line` are within the tolerance of the endless line through `longer`.
 fn is_in_line(line: Line, longer: Line) -> Bool {
@@ -86,8 +99,8 @@ fn is_in_line(line: Line, longer: Line) -> Bool {
   })
 }
 
-// Returns what's left of the pieces of `line`, once the `cuts` along `longer` are taken out.
-fn left_over(pieces: [Line], line: Line, cuts: [Line], longer: Line) -> List<Line> {
+// Returns what's left of the pieces of `line`, once the `cuts` along `other` are taken out.
+fn left_over(pieces: [Line], line: Line, cuts: [Line], other: Line) -> List<Line> {
   proved require are_pieces(pieces, line), every cut in cuts { cut.from != cut.to }
 
   claim is_trimmed(pieces, result, line, cuts)
@@ -99,7 +112,7 @@ fn left_over(pieces: [Line], line: Line, cuts: [Line], longer: Line) -> List<Lin
     for at, piece in left {
       invariant is_trimmed(left[..at], next, line, cuts)
 
-      next.append(uncovered(piece, line, cut, longer))
+      next.append(uncovered(piece, line, cut, other))
     }
 
     left = next
@@ -108,8 +121,8 @@ fn left_over(pieces: [Line], line: Line, cuts: [Line], longer: Line) -> List<Lin
   left
 }
 
-// Returns the parts of a piece of `line` that are left over by `cut`, which is a piece of `longer`.
-fn uncovered(piece: Line, line: Line, cut: Line, longer: Line) -> List<Line> {
+// Returns the parts of a piece of `line` that are left over by `cut`, which is a piece of `other`.
+fn uncovered(piece: Line, line: Line, cut: Line, other: Line) -> List<Line> {
   proved require is_piece(piece, line), cut.from != cut.to
 
   claim are_pieces(result, line)
@@ -119,6 +132,7 @@ fn uncovered(piece: Line, line: Line, cut: Line, longer: Line) -> List<Line> {
     }
   }
 
+  longer = if is_shorter(other, line) { line } else { other }
   ((first, last), (low, high)) = (ends_along(longer, piece), ends_along(longer, cut))
   if not (is_before(first, high, longer) and is_before(low, last, longer)) { return [piece] }
 
@@ -127,7 +141,7 @@ fn uncovered(piece: Line, line: Line, cut: Line, longer: Line) -> List<Line> {
   starts_before = is_before(first, low, longer) and not is_near(first, cut, tolerance)
   ends_after = is_before(high, last, longer) and not is_near(last, cut, tolerance)
   is_slight = cut.squared_length() < line.squared_length() / (most_gaps * most_gaps)
-  if starts_before and ends_after and is_slight { return [piece] }
+  if starts_before and ends_after and is_slight and not is_short(line) { return [piece] }
   from = if starts_before { point_beside(low, line) } else { first }
   to = if ends_after { point_beside(high, line) } else { last }
 
@@ -154,7 +168,7 @@ fn can_split_at(point: Point, line: Line, cut: Line) -> Bool {
   is_near(point, line, tolerance) and is_near(point, cut, dropping_distance)
 }
 
-// What's left of a line carries on from the longer cut's end, unless that would bend it too far.
+// What's left of a line carries on from the kept cut's end, unless that would bend it too far.
 fn point_beside(end: Point, line: Line) -> Point {
   if is_near(end, line, tolerance) { return end }
   (along, whole) = (i128(nearest_position(end, line)), line.squared_length())

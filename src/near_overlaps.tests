@@ -67,6 +67,12 @@ test "a line isn't broken in two for less than a twentieth of its length" {
   expect kept.size == 2 + pieces
 }
 
+test "a line that's kept with its path stands in for a longer one" {
+  path: List<Line> = [line(0, 9, 0, 0), line(0, 0, 1, 0)]
+  expect trim([line(-2, 0.01, 3, 0.01)] + path)
+    == path + [line(-2, 0.01, 0, 0), line(1, 0, 3, 0.01)]
+}
+
 type Level = Int where 0 <= it <= 96
 type Post = Int where 0 <= it <= 12
 

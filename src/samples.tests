@@ -40,6 +40,13 @@ pub fn moved(lines: [Line], offset: Point) -> List<Line> {
   lines.map(cut => Line { from: moved_point(cut.from, offset), to: moved_point(cut.to, offset) })
 }
 
+// Whether the point, in microns, is on the line.
+pub fn touches(cut: Line, x: Int, y: Int) -> Bool {
+  (ax, ay) = (cut.from.x.units - x, cut.from.y.units - y)
+  (bx, by) = (cut.to.x.units - x, cut.to.y.units - y)
+  ax * by == ay * bx and ax * bx + ay * by <= 0
+}
+
 // Generated lines are on a small grid, so that they often overlap.
 pub type Cell = Int where -2 <= it <= 2
 pub data GridLine { x1: Cell, y1: Cell, x2: Cell, y2: Cell }

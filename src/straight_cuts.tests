@@ -1,5 +1,5 @@
 import ./geometry { Angle, direction }
-import ./samples { GridLine, Places, line, rectangle, rounded }
+import ./samples { GridLine, Places, line, rectangle, rounded, touches }
 
 test "lines that overlap or touch become one, whichever way they were drawn" {
   expect merge([line(0, 0, 10, 0), line(15, 0, 5, 0)]) == [line(0, 0, 15, 0)]
@@ -42,13 +42,6 @@ test "any line merges with its reverse" (cut: Line) {
   expect merge([cut, reversed]) == expected
 }
 
-// Whether the point, in microns, is on the line.
-fn touches(cut: Line, x: Int, y: Int) -> Bool {
-  (ax, ay) = (cut.from.x.units - x, cut.from.y.units - y)
-  (bx, by) = (cut.to.x.units - x, cut.to.y.units - y)
-  ax * by == ay * bx and ax * bx + ay * by <= 0
-}
-
 test "each stretch of a grid is cut once if it was drawn, and otherwise never" (
   grid: List<GridLine>,
 ) {
@@ -72,11 +65,8 @@ test "trimming leaves lines that are clearly apart alone" (grid: List<GridLine>)
 
 type Mark = Int where 0 <= it <= 30
 
-test "each stretch of a slant is cut once, however long the cuts and however they're rounded" (
-  angle: Angle,
-  marks: List<(Mark, Mark, Places)>,
-) {
-  (heading, unit) = (direction(angle), each(0.2137, 1.0471, 13.3713))
+fn expect_each_stretch_once(angle: Angle, unit: F64, marks: [(Mark, Mark, Places)]) {
+  heading = direction(angle)
   merged = merge(marks.map(((from, to, places)) => {
     (a, b) = (heading.scale(unit * F64(from)), heading.scale(unit * F64(to)))
     line(rounded(a.x, places), rounded(a.y, places), rounded(b.x, places), rounded(b.y, places))
@@ -91,4 +81,15 @@ test "each stretch of a slant is cut once, however long the cuts and however the
 
     expect times_cut == min(times_drawn, 1)
   }
+}
+
+test "each stretch of a slant is cut once, however long the cuts and however they're rounded" (
+  angle: Angle,
+  marks: List<(Mark, Mark, Places)>,
+) {
+  expect_each_stretch_once(angle, each(0.2137, 1.0471, 13.3713), marks)
+}
+
+test "a short line gives way to even a slight piece of another" {
+  expect_each_stretch_once(-12.202, 0.2137, [(2, 3, 3), (22, 1, 2), (3, 25, 3), (0, 20, 2)])
 }

@@ -54,6 +54,10 @@ spec fn accounts_for(pieces: [Line], line: Line, kept: [Line]) -> Bool {
   }
 }
 
+spec fn are_kept(pieces: [Line], kept: [Line]) -> Bool {
+  every piece in pieces { kept.has(piece) }
+}
+
 // Whether all that's gone from the pieces is near one of the cuts.
 spec fn is_trimmed(before: [Line], after: [Line], line: Line, cuts: [Line]) -> Bool {
   are_pieces(after, line) and every along: Fraction {
