@@ -133,17 +133,50 @@ test "a job is quoted right up to the longest time" {
   expect quote(space, square, "plywood") fails :too_long
 }
 
-test "a line or an arc of no length takes no time, but counts toward the size" {
-  square = rectangle(0, 0, 10, 10)
-  found = in_plywood(
-    each(
-      cuts(square + [line(90, 40, 90, 40)]),
-      cuts(square, [Arc { center: Point(80, 40), radius: 10, sweep: 0 }]),
-    )
+const small_square = rectangle(0, 0, 50, 50)
+
+fn dot(x: Mm, y: Mm) -> Line { line(x, y, x, y) }
+
+fn square_and_flat_area(setting: Str) -> Drawing {
+  flat = Area { setting, outline: [Point(25, 0), Point(25, 200), Point(25, 390)] }
+  Drawing { ..cuts(small_square), engrave: [flat] }
+}
+
+test "a dot or an arc of no sweep doesn't change a square's quote" {
+  alone = in_demo(cuts(small_square))
+  expect alone.seconds.total == 13.353
+  expect alone.sheet_used == Piece { width: 60, height: 60 }
+  expect alone.cost == Cost { machine_time: 0.5, sheet: 0.12, tube_wear: 0.01, total: 0.63 }
+
+  drawing = each(
+    cuts(small_square + [dot(550, 350)]),
+    cuts(small_square + [dot(-200, -100)]),
+    cuts(small_square, [Arc { center: Point(300, 300), radius: 10, sweep: 0 }]),
   )
 
-  expect found.seconds == in_plywood(cuts(square)).seconds
-  expect found.sheet_used == Piece { width: 100, height: 50 }
+  expect in_demo(drawing) == alone
+}
+
+test "a flat area doesn't change a square's quote" {
+  expect in_demo(square_and_flat_area("fill")) == in_demo(cuts(small_square))
+}
+
+test "a dot doesn't have to fit the sheet" {
+  expect in_demo(cuts(small_square + [dot(550, 350)]), "acrylic-6mm").cost
+    == Cost { machine_time: 0.5, sheet: 0.48, tube_wear: 0.04, total: 1.02 }
+  expect in_demo(cuts([dot(0, 0), dot(550, 350)]), "acrylic-6mm") fails :nothing_to_do
+}
+
+test "what burns nothing still has to fit the bed, and to name a known setting" {
+  reason = in_demo(cuts(small_square + [dot(700, 0)])).material catch refusal { "{refusal}" }
+  expect reason == "the drawing is 700 x 50 mm, but the bed is 600 x 400 mm"
+
+  material = each("plywood-3mm", "acrylic-6mm")
+  expect in_demo(square_and_flat_area("deep"), material) fails :unknown_engrave_setting("deep")
+
+  var drawing = cuts(small_square)
+  drawing.cut.push(CutLayer { setting: "deep", lines: [dot(550, 350)] })
+  expect in_demo(drawing, material) fails :unknown_cut_setting("deep")
 }
 
 // The first two have the same settings. `seconds` is for cutting 10 mm, in all its passes.
