@@ -1,5 +1,6 @@
 // What a member supplies.
 import json { Json }
+import ./engraving
 import ./geometry { Arc, Bounds, Line, Outline, Point, bounds_around, holds }
 import ./makerspace { Material }
 import ./refusals { Refusal }
@@ -32,6 +33,55 @@ pub fn Drawing.has_cuts(self) -> Bool {
   @cut.any(
     layer => layer.lines.any(line => line.from != line.to) or layer.arcs.any(arc => arc.sweep != 0)
   )
+}
+
+// Whether this is `other` with one more thing in it, anywhere, that burns nothing.
+pub spec fn Drawing.adds_blank_to(self, other: Drawing, material: Material) -> Bool {
+  (@cut == other.cut and adds_blank_area(@engrave, other.engrave, material))
+    or (@engrave == other.engrave and adds_blank_layer(@cut, other.cut))
+    or (@engrave == other.engrave and adds_dot_to_a_layer(@cut, other.cut))
+}
+
+spec fn adds_blank_area(more: [Area], fewer: [Area], material: Material) -> Bool {
+  any at in 0..more.size {
+    fewer == more[..at] + more[at + 1..] and not more[at].burns(material)
+  }
+}
+
+spec fn adds_blank_layer(more: [CutLayer], fewer: [CutLayer]) -> Bool {
+  any at in 0..more.size {
+    fewer == more[..at] + more[at + 1..] and not more[at].burns()
+  }
+}
+
+spec fn adds_dot_to_a_layer(more: [CutLayer], fewer: [CutLayer]) -> Bool {
+  more.size == fewer.size and any at in 0..more.size {
+    fewer == more[..at] + [fewer[at]] + more[at + 1..] and adds_dot(more[at], fewer[at])
+  }
+}
+
+// A dot is a line of no length, or an arc of no sweep.
+spec fn adds_dot(more: CutLayer, fewer: CutLayer) -> Bool {
+  (lines, arcs) = (more.lines, more.arcs)
+  adds_line = any at in 0..lines.size {
+    fewer.lines == lines[..at] + lines[at + 1..] and lines[at].from == lines[at].to
+  }
+
+  adds_arc = any at in 0..arcs.size {
+    fewer.arcs == arcs[..at] + arcs[at + 1..] and arcs[at].sweep == 0
+  }
+
+  more.setting == fewer.setting
+    and ((adds_line and arcs == fewer.arcs) or (adds_arc and lines == fewer.lines))
+}
+
+spec fn CutLayer.burns(self) -> Bool {
+  @lines.any(line => line.from != line.to) or @arcs.any(arc => arc.sweep != 0)
+}
+
+spec fn Area.burns(self, material: Material) -> Bool {
+  material.engrave.get(@setting) is some(settings)
+    and engraving.burns(@outline, settings.line_spacing)
 }
 
 // Whether the refusal names a setting that the drawing asks for, and that the material lacks.

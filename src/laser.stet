@@ -118,6 +118,21 @@ pub fn quote(space: Space, drawing: Drawing, material: Str, free_minutes: Allowa
   Quote { material, sheet_used: portion.piece, cut_length, seconds, minutes, cost }
 }
 
+// If a job is quoted both with and without something that burns nothing, the quotes are the same.
+pub proof fn blank_changes_no_figure(
+  space: Space,
+  marked: Drawing,
+  clean: Drawing,
+  material: Str,
+  free_minutes: Allowance,
+) {
+  require space.materials.has(material), marked.adds_blank_to(clean, space.materials[material])
+
+  claim if quote(space, marked, material, free_minutes) returns a {
+    if quote(space, clean, material, free_minutes) returns b { a == b }
+  }
+}
+
 spec fn can_be_done(space: Space, drawing: Drawing, material: Str) -> Bool {
   space.materials.get(material) is some(stock)
     and drawing.bounds() is some(outer)

@@ -179,6 +179,42 @@ test "what burns nothing still has to fit the bed, and to name a known setting" 
   expect in_demo(drawing, material) fails :unknown_cut_setting("deep")
 }
 
+type Blank = dot | arc | layer | flat_area | between_rows
+
+test "marks that burn nothing change no figure, wherever they are" (
+  grid: List<GridLine>,
+  blanks: List<(Blank, GridLine)>,
+) {
+  triangle = Area { setting: "fill", outline: [Point(0, 0), Point(9, 0), Point(0, 2)] }
+  clean = Drawing { ..cuts(grid.map(each => each.scaled(5))), engrave: [triangle] }
+  var marked = copy clean
+  for (blank, place) in blanks {
+    Line { from, to } = place.scaled(25)
+
+    // Its only row passes through the point where its two halves meet.
+    hourglass = [Point(0, 0), Point(9, 0), Point(0, 0.1), Point(9, 0.1)]
+    match blank {
+      :dot => marked.cut[0].lines.insert(0, dot(from.x, from.y))
+      :arc => marked.cut[0].arcs.push(Arc { center: from, radius: 140, start: 90, sweep: 0 })
+      :layer => marked.cut.push(CutLayer { setting: "twice", lines: [dot(to.x, to.y)] })
+      :flat_area => marked.engrave.insert(0, Area { setting: "fill", outline: [from, to, to] })
+      :between_rows => marked.engrave.push(Area {
+        setting: "fill",
+        outline: hourglass.map(corner => moved_point(corner, from)),
+      })
+    }
+  }
+
+  expect in_plywood(marked) == in_plywood(clean)
+}
+
+test "an area that burns anything counts with its whole outline" {
+  flag_on_a_pole: Outline = [Point(0, 0), Point(0, 90), Point(20, 90), Point(0, 89)]
+  found = engraved(flag_on_a_pole, 0.5)
+  expect found.sheet_used == Piece { width: 30, height: 100 }
+  expect found.seconds.engraving == 36.2
+}
+
 // The first two have the same settings. `seconds` is for cutting 10 mm, in all its passes.
 table Setting | group: Int | seconds: Seconds {
   through     | 0          | 1
