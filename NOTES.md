@@ -2,12 +2,6 @@
 
 ## Open questions
 SPEC.md is silent on these. Each has the answer that the program gives today.
-- **Should an area that burns nothing be charged?** It is, if the rest of the drawing burns
-  something. The head goes to it and sweeps its rows, so with the demo's plywood a flat outline
-  390 mm high adds 13 minutes. It could be skipped or refused instead.
-- **Should a stray dot count toward the drawing's size?** It does, since it was drawn. One across
-  the bed from a 50 mm square takes its price in the demo's plywood from 0.63 to 7.23. It could be
-  ignored instead.
 - **Does moving sideways between an area's rows take time?** No, each row has the same time to turn
   round. So a thin zigzag across the bed is timed like an upright strip with the same rows, though
   the head has much further to go. That distance could be charged at the engraving speed.
@@ -39,6 +33,8 @@ SPEC.md is silent on these. Each has the answer that the program gives today.
 9. Moving my drawing on the page doesn't change its quote.
 10. A curve of lines 0.1 mm or longer pays for its length to within 1%, whether I draw it once or
     twice.
+11. If my job gets a quote both with and without something that burns nothing, the two quotes are
+    the same in every figure.
 
 ## Other rules
 - Two settings are the same if their speed, power and passes are, whatever they're called.
@@ -51,10 +47,12 @@ SPEC.md is silent on these. Each has the answer that the program gives today.
   under 10 mm that are joined to it end to end, so that one copy of a curve is kept whole.
 - Arcs with the same center, radius and settings are merged too.
 - Names of materials and settings have to match exactly. A setting that the material lacks gets no
-  quote, and nor does a drawing that burns nothing.
-- A line or an arc of no length isn't visited. But it counts toward the drawing's size, so it can
-  move the corner that the head travels from.
-- An area burns nothing if the middle of no row passes through its inside, to the nanometer.
+  quote, and nor does a drawing that burns nothing. Of several true reasons, any may be given.
+- A line of no length, an arc of no sweep and an area that burns nothing take no time or travel, and
+  don't move the corner that the head starts from. They don't count toward the sheet used, or
+  whether the job fits it. But they do have to fit the bed, and name a known setting.
+- An area burns nothing if the middle of no row passes through its inside, to the nanometer. One
+  that burns anything counts with its whole outline.
 - Areas are engraved first, from the bottom up. Cuts follow, fastest settings first. Each pass goes
   over all the cuts that share its settings.
 - An outline that crosses itself is filled by the even-odd rule.

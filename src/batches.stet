@@ -3,7 +3,6 @@ import ./curved_cuts
 import ./drawings { CutLayer, Drawing }
 import ./geometry { Arc, Line, total_length }
 import ./makerspace { CutSettings, Material }
-import ./refusals { Refusal }
 import ./straight_cuts
 
 // What's cut with one set of settings. `drawn_length` includes the duplicates.
@@ -13,8 +12,7 @@ type Paths { lines: List<Line> = [], arcs: List<Arc> = [] }
 
 // The fastest go first, so that a part is scored before it's cut loose.
 pub fn of(drawing: Drawing, material: Material) -> List<Batch> {
-  claim if succeeds { has_each_cut_once(result, drawing, material) }
-  claim if fails refusal { drawing.has_unknown_setting(refusal, material) }
+  claim has_each_cut_once(result, drawing, material)
 
   groups = by_settings(drawing.cut, material)
   slowest_first = groups.keys().sorted()
@@ -89,19 +87,13 @@ fn merged_in_order(lines: [Line]) -> List<Line> {
 
 // Layers are grouped by their settings' values, since two names may stand for the same ones.
 fn by_settings(layers: [CutLayer], material: Material) -> Map<CutSettings, Paths> {
-  claim if succeeds { is_grouped(result, layers, material) }
-  claim if fails refusal {
-    refusal is :unknown_cut_setting(name)
-      and layers.any(layer => layer.setting == name)
-      and not material.cut.has(name)
-  }
+  claim is_grouped(result, layers, material)
 
   var groups = Map<CutSettings, Paths>()
   for at, layer in layers {
     invariant is_grouped(groups, layers[..at], material)
 
-    settings = material.cut.get(layer.setting) else fail Refusal.unknown_cut_setting(layer.setting)
-    edit paths = groups.get_or_insert(settings, Paths {})
+    edit paths = groups.get_or_insert(material.cut[layer.setting], Paths {})
     paths.lines.extend(layer.lines)
     paths.arcs.extend(layer.arcs)
   }

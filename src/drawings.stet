@@ -1,4 +1,6 @@
 // What a member supplies.
+part proofs/drawings
+
 import json { Json }
 import ./engraving
 import ./geometry { Arc, Bounds, Line, Outline, Point, bounds_around, holds }
@@ -12,6 +14,7 @@ pub data Drawing is Json { cut: List<CutLayer> = [], engrave: List<Area> = [] }
 
 // Returns the rectangle around everything that's drawn, or none if nothing is.
 pub fn Drawing.bounds(self) -> Bounds? {
+  claim (result is not none) == @has_anything()
   claim every part: Bounds {
     if @has_part(part) { result is some(outer) and holds(outer, part) }
   }
@@ -29,10 +32,67 @@ pub fn Drawing.bounds(self) -> Bounds? {
   bounds_around(lines + arcs + corners)
 }
 
-pub fn Drawing.has_cuts(self) -> Bool {
-  @cut.any(
-    layer => layer.lines.any(line => line.from != line.to) or layer.arcs.any(arc => arc.sweep != 0)
-  )
+internal fn Drawing.check_settings(self, material: Material) {
+  claim succeeds == @has_known_settings(material)
+  claim if fails refusal { @has_unknown_setting(refusal, material) }
+
+  for area in @engrave {
+    if not material.engrave.has(area.setting) { fail Refusal.unknown_engrave_setting(area.setting) }
+  }
+
+  for layer in @cut {
+    if not material.cut.has(layer.setting) { fail Refusal.unknown_cut_setting(layer.setting) }
+  }
+}
+
+// A blank is a line, an arc, a layer or an area that burns nothing. Check the settings first.
+internal fn Drawing.without_blanks(self, material: Material) -> Drawing {
+  claim every setting: Text, line: Line {
+    result.has_line(setting, line) == (@has_line(setting, line) and line.from != line.to)
+  }
+
+  claim every setting: Text, arc: Arc {
+    result.has_arc(setting, arc) == (@has_arc(setting, arc) and arc.sweep != 0)
+  }
+
+  claim result.engrave == @engrave.filter(area => area.burns(material))
+  claim result.has_anything() == @burns(material)
+
+  Drawing {
+    cut: burning_cuts(@cut),
+    engrave: @engrave.filter(area => {
+      engraving.burns_anything(area.outline, material.engrave[area.setting].line_spacing)
+    }),
+  }
+}
+
+fn burning_cuts(layers: [CutLayer]) -> List<CutLayer> {
+  layers.filter(layer => layer.has_cuts()).map(layer => layer.without_dots())
+}
+
+// A dot is a line of no length, or an arc of no sweep.
+fn CutLayer.without_dots(self) -> CutLayer {
+  CutLayer {
+    setting: @setting,
+    lines: @lines.filter(line => line.from != line.to),
+    arcs: @arcs.filter(arc => arc.sweep != 0),
+  }
+}
+
+fn CutLayer.has_cuts(self) -> Bool {
+  @lines.any(line => line.from != line.to) or @arcs.any(arc => arc.sweep != 0)
+}
+
+spec fn Drawing.has_anything(self) -> Bool {
+  @cut.any(layer => layer.lines.size + layer.arcs.size > 0) or not @engrave.is_empty()
+}
+
+spec fn Drawing.has_line(self, setting: Text, line: Line) -> Bool {
+  @cut.any(layer => layer.setting == setting and layer.lines.has(line))
+}
+
+spec fn Drawing.has_arc(self, setting: Text, arc: Arc) -> Bool {
+  @cut.any(layer => layer.setting == setting and layer.arcs.has(arc))
 }
 
 // Whether this is `other` with one more thing in it, anywhere, that burns nothing.
@@ -60,7 +120,6 @@ spec fn adds_dot_to_a_layer(more: [CutLayer], fewer: [CutLayer]) -> Bool {
   }
 }
 
-// A dot is a line of no length, or an arc of no sweep.
 spec fn adds_dot(more: CutLayer, fewer: CutLayer) -> Bool {
   (lines, arcs) = (more.lines, more.arcs)
   adds_line = any at in 0..lines.size {
@@ -75,13 +134,22 @@ spec fn adds_dot(more: CutLayer, fewer: CutLayer) -> Bool {
     and ((adds_line and arcs == fewer.arcs) or (adds_arc and lines == fewer.lines))
 }
 
+pub spec fn Drawing.burns(self, material: Material) -> Bool {
+  @cut.any(layer => layer.burns()) or @engrave.any(area => area.burns(material))
+}
+
 spec fn CutLayer.burns(self) -> Bool {
-  @lines.any(line => line.from != line.to) or @arcs.any(arc => arc.sweep != 0)
+  any line in @lines { line.from != line.to } or any arc in @arcs { arc.sweep != 0 }
 }
 
 spec fn Area.burns(self, material: Material) -> Bool {
   material.engrave.get(@setting) is some(settings)
     and engraving.burns(@outline, settings.line_spacing)
+}
+
+pub spec fn Drawing.has_known_settings(self, material: Material) -> Bool {
+  @cut.all(layer => material.cut.has(layer.setting))
+    and @engrave.all(area => material.engrave.has(area.setting))
 }
 
 // Whether the refusal names a setting that the drawing asks for, and that the material lacks.

@@ -1,12 +1,12 @@
 // Times the side-to-side sweeps that fill an area.
 part proofs/engraving
 
-import ./geometry { Bounds, Mm, Outline, Point, Vector, outline_bounds }
+import ./geometry { Bounds, Length, Mm, Outline, Point, Vector, outline_bounds }
 import ./makerspace { EngraveSettings }
 import ./motion { Head }
 
 // `sweeping` is the whole time for all the passes, and `burning` is the part with the beam on.
-pub data Estimate { sweeping: F64, burning: F64, has_burned: Bool }
+pub data Estimate { sweeping: F64, burning: F64 }
 
 type Edge { low: Point, high: Point }
 
@@ -23,17 +23,14 @@ pub fn estimate(
   settings: EngraveSettings,
   drawing: Bounds,
 ) -> Estimate {
-  claim result.has_burned == burns(outline, settings.line_spacing)
-
   area = outline_bounds(outline)
-  proof bounds_are_the_extremes(outline, area)
   head.visit(
     drawing.locate(area.left, area.bottom),
     drawing.locate(area.right, area.top),
     settings.passes,
   )
 
-  rows = area.height().units.ceil_div(settings.line_spacing.units)
+  rows = row_count(area, settings.line_spacing)
   sweeps = sweep(edges(outline), area, rows)
   (speed, passes) = (F64(settings.speed), F64(settings.passes))
 
@@ -44,8 +41,15 @@ pub fn estimate(
   Estimate {
     sweeping: (to_mm(sweeps.swept) / speed + turning) * passes,
     burning: to_mm(sweeps.burned) / speed * passes,
-    has_burned: sweeps.burned > 0,
   }
+}
+
+pub fn burns_anything(outline: Outline, line_spacing: Length) -> Bool {
+  claim result == burns(outline, line_spacing)
+
+  area = outline_bounds(outline)
+  proof bounds_are_the_extremes(outline, area)
+  sweep(edges(outline), area, row_count(area, line_spacing), stops_at_first_burn: true).burned > 0
 }
 
 // Whether the middle of any row passes through the inside of the outline.
@@ -107,10 +111,14 @@ spec fn sides(outline: [Point]) -> [Edge] {
   })
 }
 
+fn row_count(area: Bounds, line_spacing: Length) -> Int {
+  area.height().units.ceil_div(line_spacing.units)
+}
+
 fn to_mm(nanometers: i128) -> F64 { F64(nanometers) / 1e6 }
 
 // Measures a sweep along the middle of each row, from the first edge that it meets to the last.
-fn sweep(all: [Edge], area: Bounds, rows: Int) -> Sweeps {
+fn sweep(all: [Edge], area: Bounds, rows: Int, stops_at_first_burn: Bool = false) -> Sweeps {
   spec bottom = area.bottom.units
   spec top = area.top.units
 
@@ -152,6 +160,7 @@ fn sweep(all: [Edge], area: Bounds, rows: Int) -> Sweeps {
     xs.sort_by(x => x)
     proof order_is_ignored(xs, crossings(all, bottom, top, rows, number))
     sweeps.add_row(xs)
+    if stops_at_first_burn and sweeps.burned > 0 { break }
   }
 
   sweeps

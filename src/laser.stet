@@ -44,7 +44,7 @@ pub fn quote(space: Space, drawing: Drawing, material: Str, free_minutes: Allowa
   }
 
   claim if fails :larger_than_sheet(_, _) {
-    drawing.bounds() is some(outer)
+    work_in(space, drawing, material).bounds() is some(outer)
       and not sheet.fits_either_way(outer, space.materials[material].sheet)
   }
 
@@ -52,13 +52,12 @@ pub fn quote(space: Space, drawing: Drawing, material: Str, free_minutes: Allowa
     drawing.has_unknown_setting(refusal, space.materials[material])
   }
 
-  claim if fails :nothing_to_do {
-    not timing.burns_something(drawing, space.materials[material])
-  }
+  claim if fails :nothing_to_do { not drawing.burns(space.materials[material]) }
 
   claim if fails :too_long {
-    drawing.bounds() is some(outer)
-      and timing.takes_over_30_years(space, space.materials[material], drawing, outer)
+    work = work_in(space, drawing, material)
+    work.bounds() is some(outer)
+      and timing.takes_over_30_years(space, space.materials[material], work, outer)
   }
 
   // Only a job that can be done is quoted, and the only reason to refuse one is its time.
@@ -66,8 +65,9 @@ pub fn quote(space: Space, drawing: Drawing, material: Str, free_minutes: Allowa
 
   // What's charged for is each cut that was drawn, once for each of its settings.
   claim if succeeds {
-    batches.of(drawing, space.materials[material]) returns cuts
-      and batches.has_each_cut_once(cuts, drawing, space.materials[material])
+    work = work_in(space, drawing, material)
+    cuts = batches.of(work, space.materials[material])
+    batches.has_each_cut_once(cuts, work, space.materials[material])
       and timing.charges_for(cuts, result.cut_length.charged, result.seconds.cutting)
   }
 
@@ -82,12 +82,12 @@ pub fn quote(space: Space, drawing: Drawing, material: Str, free_minutes: Allowa
 
   claim if succeeds { billing.adds_up(result.cost) }
   claim if succeeds {
-    drawing.bounds() is some(outer)
+    work_in(space, drawing, material).bounds() is some(outer)
       and sheet.is_fair(result.cost.sheet, outer, space.materials[material], space.sheet_margin)
   }
 
   claim if succeeds {
-    drawing.bounds() is some(outer)
+    work_in(space, drawing, material).bounds() is some(outer)
       and sheet.is_used_up(
         result.sheet_used,
         outer,
@@ -102,12 +102,17 @@ pub fn quote(space: Space, drawing: Drawing, material: Str, free_minutes: Allowa
   }
 
   stock = space.materials.get(material) else fail Refusal.unapproved_material(material)
-  bounds = drawing.bounds() else fail Refusal.nothing_to_do
-  if not bounds.fits(space.bed) { fail Refusal.larger_than_bed(bounds, space.bed) }
+  drawn = drawing.bounds() else fail Refusal.nothing_to_do
+  if not drawn.fits(space.bed) { fail Refusal.larger_than_bed(drawn, space.bed) }
+  drawing.check_settings(stock)
+
+  // From here on, only what burns counts.
+  work = drawing.without_blanks(stock)
+  bounds = work.bounds() else fail Refusal.nothing_to_do
   portion = sheet.portion(bounds, stock, space.sheet_margin)
     else fail Refusal.larger_than_sheet(bounds, stock.sheet)
 
-  timing.Estimate { seconds, cut_length } = timing.estimate(space, stock, drawing, bounds)
+  timing.Estimate { seconds, cut_length } = timing.estimate(space, stock, work, bounds)
   usage = Usage {
     time: seconds.total,
     full_power_time: seconds.full_power,
@@ -131,6 +136,8 @@ pub proof fn blank_changes_no_figure(
   claim if quote(space, marked, material, free_minutes) returns a {
     if quote(space, clean, material, free_minutes) returns b { a == b }
   }
+
+  drawings.blank_is_left_out(marked, clean, space.materials[material])
 }
 
 spec fn can_be_done(space: Space, drawing: Drawing, material: Str) -> Bool {
@@ -138,7 +145,15 @@ spec fn can_be_done(space: Space, drawing: Drawing, material: Str) -> Bool {
     and drawing.bounds() is some(outer)
     and outer.right - outer.left <= space.bed.width
     and outer.top - outer.bottom <= space.bed.height
-    and sheet.fits_either_way(outer, stock.sheet)
-    and timing.has_known_settings(drawing, stock)
-    and timing.burns_something(drawing, stock)
+    and drawing.has_known_settings(stock)
+    and drawing.burns(stock)
+    and drawing.without_blanks(stock).bounds() is some(burned)
+    and sheet.fits_either_way(burned, stock.sheet)
+}
+
+// The part of the drawing that burns.
+spec fn work_in(space: Space, drawing: Drawing, material: Str) -> Drawing {
+  require space.materials.has(material)
+
+  drawing.without_blanks(space.materials[material])
 }

@@ -36,31 +36,22 @@ type Tally {
   full_power: F64 = 0.0,
   drawn_length: F64 = 0.0,
   charged_length: F64 = 0.0,
-  has_engraved: Bool = false,
 }
 
+// The drawing should have no blanks, and only settings that the material has.
 pub fn estimate(space: Space, material: Material, drawing: Drawing, bounds: Bounds) -> Estimate {
   claim if succeeds { adds_up(result.seconds) }
   claim if succeeds {
-    batches.of(drawing, material) returns cuts
-      and batches.has_each_cut_once(cuts, drawing, material)
+    cuts = batches.of(drawing, material)
+    batches.has_each_cut_once(cuts, drawing, material)
       and charges_for(cuts, result.cut_length.charged, result.seconds.cutting)
   }
 
-  claim if succeeds {
-    has_known_settings(drawing, material) and burns_something(drawing, material)
-  }
-
-  claim if fails refusal {
-    match refusal {
-      :nothing_to_do => not burns_something(drawing, material)
-      :too_long => takes_over_30_years(space, material, drawing, bounds)
-      else => drawing.has_unknown_setting(refusal, material)
-    }
+  claim if fails {
+    fails :too_long and takes_over_30_years(space, material, drawing, bounds)
   }
 
   tally = Tally(space, material, drawing, bounds)
-  if not (drawing.has_cuts() or tally.has_engraved) { fail Refusal.nothing_to_do }
   if tally.total() > longest_job { fail Refusal.too_long }
   Estimate {
     seconds: tally.times(),
@@ -71,35 +62,13 @@ pub fn estimate(space: Space, material: Material, drawing: Drawing, bounds: Boun
   }
 }
 
-pub spec fn has_known_settings(drawing: Drawing, material: Material) -> Bool {
-  drawing.cut.all(layer => material.cut.has(layer.setting))
-    and drawing.engrave.all(area => material.engrave.has(area.setting))
-}
-
-pub spec fn burns_something(drawing: Drawing, material: Material) -> Bool {
-  any layer in drawing.cut {
-    any line in layer.lines { line.from != line.to }
-  }
-    or any layer in drawing.cut {
-      any arc in layer.arcs { arc.sweep != 0 }
-    }
-    or burns_an_area(drawing, material)
-}
-
-spec fn burns_an_area(drawing: Drawing, material: Material) -> Bool {
-  any area in drawing.engrave {
-    material.engrave.get(area.setting) is some(settings)
-      and engraving.burns(area.outline, settings.line_spacing)
-  }
-}
-
 pub spec fn takes_over_30_years(
   space: Space,
   material: Material,
   drawing: Drawing,
   bounds: Bounds,
 ) -> Bool {
-  Tally(space, material, drawing, bounds) returns tally and tally.total() > 30.0 * 365.25 * 86_400.0
+  Tally(space, material, drawing, bounds).total() > 30.0 * 365.25 * 86_400.0
 }
 
 pub spec fn adds_up(times: Times) -> Bool {
@@ -124,25 +93,15 @@ spec fn cutting_time(cuts: [Batch]) -> F64 {
 }
 
 fn Tally.new(space: Space, material: Material, drawing: Drawing, bounds: Bounds) -> Tally {
-  claim if fails refusal { drawing.has_unknown_setting(refusal, material) }
-  claim if succeeds { has_known_settings(drawing, material) }
-  claim if succeeds { result.has_engraved == burns_an_area(drawing, material) }
-  claim if succeeds {
-    batches.of(drawing, material) returns cuts
-      and batches.has_each_cut_once(cuts, drawing, material)
-      and identical(result.charged_length, cut_length(cuts))
-      and identical(result.cutting, cutting_time(cuts))
-  }
+  spec merged = batches.of(drawing, material)
+
+  claim batches.has_each_cut_once(merged, drawing, material)
+  claim identical(result.charged_length, cut_length(merged))
+  claim identical(result.cutting, cutting_time(merged))
 
   (areas, cuts) = (areas_in_order(drawing, material), batches.of(drawing, material))
   var tally = Tally { head: Head(space) }
-  for at, (outline, settings) in areas {
-    invariant tally.has_engraved
-      == areas[..at].any(each => engraving.burns(each.0, each.1.line_spacing))
-
-    tally.engrave(outline, settings, bounds)
-  }
-
+  for (outline, settings) in areas { tally.engrave(outline, settings, bounds) }
   for at, batch in cuts {
     invariant identical(tally.charged_length, cut_length(cuts[..at]))
     invariant identical(tally.cutting, cutting_time(cuts[..at]))
@@ -156,23 +115,7 @@ fn Tally.new(space: Space, material: Material, drawing: Drawing, bounds: Bounds)
 
 // Areas are engraved from the bottom up, whatever order they were drawn in.
 fn areas_in_order(drawing: Drawing, material: Material) -> List<(Outline, EngraveSettings)> {
-  claim if fails refusal { drawing.has_unknown_setting(refusal, material) }
-  claim if succeeds {
-    drawing.engrave.all(area => material.engrave.has(area.setting))
-  }
-
-  claim if succeeds {
-    result.any(each => engraving.burns(each.0, each.1.line_spacing))
-      == burns_an_area(drawing, material)
-  }
-
-  var areas = List<(Outline, EngraveSettings)>()
-  for area in drawing.engrave {
-    settings =
-      material.engrave.get(area.setting) else fail Refusal.unknown_engrave_setting(area.setting)
-    areas.push((area.outline, settings))
-  }
-
+  areas = drawing.engrave.map(area => (area.outline, material.engrave[area.setting]))
   areas.sorted_by(((outline, settings)) => {
     bounds = outline_bounds(outline)
     (bounds.bottom, bounds.left, bounds.top, bounds.right, settings)
@@ -182,7 +125,6 @@ fn areas_in_order(drawing: Drawing, material: Material) -> List<(Outline, Engrav
 fn Tally.engrave(edit self, outline: Outline, settings: EngraveSettings, bounds: Bounds) {
   found = engraving.estimate(edit @head, outline, settings, bounds)
   @engraving += found.sweeping
-  @has_engraved = @has_engraved or found.has_burned
   @burn(found.burning, settings.power)
 }
 
