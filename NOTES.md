@@ -1,23 +1,7 @@
 # Notes
 
 ## Open questions
-SPEC.md is silent on these. Each has the answer that the program gives today.
-- **Does moving sideways between an area's rows take time?** No, each row has the same time to turn
-  round. So a thin zigzag across the bed is timed like an upright strip with the same rows, though
-  the head has much further to go. That distance could be charged at the engraving speed.
-- **May a drawing be turned to fit the bed?** No. Turning it changes the grain and the engraving
-  time, so that's left to the member. It may be anywhere on the page, since only its size counts.
-- **What if a drawing fits the bed but not the material's sheet?** It gets no quote. The sheet may
-  be laid either way round, even if it would then overhang the bed.
-- **How much sheet does a job consume?** The upright rectangle around the drawing, with the space's
-  margin on each side as far as the sheet reaches. Scraps inside it count as used.
-- **Do free minutes cover the sheet or tube wear?** No, just machine time.
-- **Are overlapping engraving areas duplicates?** No. SPEC.md only removes cuts, so each area is
-  swept and charged.
-- **What if a cut is close to a second, and that to a third, but the first and third aren't close?**
-  The longest is kept first, and only what's kept can stand in for another. So level cuts at y = 0,
-  0.03 and 0.06 are charged as two. In such a stack, a cut of 10 mm or more isn't broken in two to
-  save less than a twentieth of its length.
+None.
 
 ## Rules that must always hold
 1. Where my straight cuts overlap with the same settings, I pay for that stretch only once, and
@@ -27,25 +11,38 @@ SPEC.md is silent on these. Each has the answer that the program gives today.
 4. A drawing that's larger than the bed gets no quote.
 5. My free and paid minutes add up exactly to the rounded job time, and I never pay for a minute
    while I have a free one left.
-6. I pay for at least the sheet that my drawing covers, and never for more than one sheet.
+6. I pay for at least the sheet around what my job burns, and never for more than one sheet.
 7. The total is the sum of the items, and no item is negative.
 8. A job that can be done gets a quote, and the reason that I'm given for a refusal is true.
 9. Moving my drawing on the page doesn't change its quote.
 10. A curve of lines 0.1 mm or longer pays for its length to within 1%, whether I draw it once or
-    twice.
+    twice. Copies that drift apart are two cuts there, as below.
 11. If my job gets a quote both with and without something that burns nothing, the two quotes are
     the same in every figure.
 
 ## Other rules
 - Two settings are the same if their speed, power and passes are, whatever they're called.
 - Straight cuts that are exactly in line, and touch or overlap, are first joined into one.
-- A straight cut then overlaps a longer one if both its ends are within 0.03 mm of that one's line.
-  Exactly 0.03 mm counts. Of two with the same length, the one that starts further left, or else
-  lower, is kept. An end that sticks out past the kept cut is dropped too, if it's within 0.03 mm
-  of it in x and in y.
-- Where cuts overlap, the longest is kept first. But a cut under 10 mm brings with it all the others
-  under 10 mm that are joined to it end to end, so that one copy of a curve is kept whole.
-- Arcs with the same center, radius and settings are merged too.
+- A straight cut then overlaps a longer one if both its ends are within 0.03 mm of that one's line,
+  carried on past its ends. Exactly 0.03 mm counts. Cuts that drift further apart are two cuts. That
+  can happen where two copies of a curve have different corners, and it bends sharply for the length
+  of their lines.
+- Where cuts overlap, the longest is kept first. Of two with the same length, it's the one that
+  starts further left, or else lower. But a cut under 10 mm brings with it all the others under
+  10 mm that are joined to it end to end, so that one copy of a curve is kept whole.
+- An end that sticks out past the kept cut is dropped too, if it's within 0.03 mm of it in x and y.
+- In a stack of close cuts, only what's kept stands in for another. So level cuts at y = 0, 0.03 and
+  0.06 are charged as two. A cut of 10 mm or more isn't broken in two to save less than a twentieth
+  of its length.
+- The head stops at a gap of over 0.02 mm between two cuts, even one that a dropped end left.
+- Arcs merge only when their centers, radii and settings are the same.
+- A drawing isn't turned to fit the bed. It may be anywhere on the page, since only its size counts.
+- The sheet may lie either way, even if it overhangs. A job that fits neither way is refused.
+- The sheet used is one upright rectangle around what burns, with the space's margin on each side as
+  far as the sheet reaches. Scraps inside it count as used.
+- Free minutes cover machine time alone.
+- Each area is swept and charged by itself, even where areas overlap. Moving sideways between rows
+  takes no time.
 - Names of materials and settings have to match exactly. A setting that the material lacks gets no
   quote, and nor does a drawing that burns nothing. Of several true reasons, any may be given.
 - A line of no length, an arc of no sweep and an area that burns nothing take no time or travel, and
