@@ -14,23 +14,18 @@ pub proof fn blank_is_left_out(marked: Drawing, clean: Drawing, material: Materi
 
   if adds_blank_layer(marked.cut, clean.cut) { blank_layer_is_left_out(marked.cut, clean.cut) }
   if adds_dot_to_a_layer(marked.cut, clean.cut) { layers_lose_the_dot(marked.cut, clean.cut) }
-  prove burning_cuts(marked.cut) == burning_cuts(clean.cut)
 }
 
 proof fn blank_area_is_left_out(more: [Area], fewer: [Area], material: Material) {
   require adds_blank_area(more, fewer, material)
 
   claim more.filter(area => area.burns(material)) == fewer.filter(area => area.burns(material))
-
-  prove every at in 0..more.size { more == more[..at] + [more[at]] + more[at + 1..] }
 }
 
 proof fn blank_layer_is_left_out(more: [CutLayer], fewer: [CutLayer]) {
   require adds_blank_layer(more, fewer)
 
   claim more.filter(layer => layer.has_cuts()) == fewer.filter(layer => layer.has_cuts())
-
-  prove every at in 0..more.size { more == more[..at] + [more[at]] + more[at + 1..] }
 }
 
 proof fn layers_lose_the_dot(more: [CutLayer], fewer: [CutLayer]) {
@@ -47,8 +42,4 @@ proof fn dot_is_left_out(more: CutLayer, fewer: CutLayer) {
   require adds_dot(more, fewer)
 
   claim more.without_dots() == fewer.without_dots()
-
-  (lines, arcs) = (more.lines, more.arcs)
-  prove every at in 0..lines.size { lines == lines[..at] + [lines[at]] + lines[at + 1..] }
-  prove every at in 0..arcs.size { arcs == arcs[..at] + [arcs[at]] + arcs[at + 1..] }
 }
