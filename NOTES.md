@@ -19,9 +19,13 @@ None.
     twice. Copies that drift apart are two cuts there, as below.
 11. If my job gets a quote both with and without something that burns nothing, the two quotes are
     the same in every figure.
+12. Where my areas overlap with the same settings, I pay for that spot once. Drawing an area again
+    changes no figure of my quote.
+13. The order of my areas, or of their holes, doesn't change my quote.
 
 ## Other rules
-- Two settings are the same if their speed, power and passes are, whatever they're called.
+- Two settings are the same if their speed, power and passes are, whatever they're called. For
+  engraving, so must their line spacing be.
 - Straight cuts that are exactly in line, and touch or overlap, are first joined into one.
 - A straight cut then overlaps a longer one if both its ends are within 0.03 mm of that one's line,
   carried on past its ends. Exactly 0.03 mm counts. Cuts that drift further apart are two cuts. That
@@ -41,17 +45,26 @@ None.
 - The sheet used is one upright rectangle around what burns, with the space's margin on each side as
   far as the sheet reaches. Scraps inside it count as used.
 - Free minutes cover machine time alone.
-- Each area is swept and charged by itself, even where areas overlap. Moving sideways between rows
-  takes no time.
+- An area covers what's inside its outline and inside none of its own holes. Holes have to fit the
+  bed, but don't count toward the sheet or the corner that the head starts from.
+- Two areas with the same settings are neighbors if the rectangles around their outlines overlap or
+  touch in y, and are at most 2 × speed² ÷ acceleration apart in x. A patch is an area with its
+  neighbors, their neighbors, and so on. It's always swept whole.
+- A patch's rows divide its rectangle evenly, and are as few as the line spacing allows. Each runs
+  from the leftmost outline that its middle meets to the rightmost, with the beam on where any of
+  the patch's areas covers it. Moving sideways between rows takes no time.
+- A row whose middle is exactly level with an edge or a corner counts as just above it. So it meets
+  the bottom of an outline or a hole, and not the top.
 - Names of materials and settings have to match exactly. A setting that the material lacks gets no
   quote, and nor does a drawing that burns nothing. Of several true reasons, any may be given.
 - A line of no length, an arc of no sweep and an area that burns nothing take no time or travel, and
   don't move the corner that the head starts from. They don't count toward the sheet used, or
   whether the job fits it. But they do have to fit the bed, and name a known setting.
-- An area burns nothing if the middle of no row passes through its inside, to the nanometer. One
-  that burns anything counts with its whole outline.
-- Areas are engraved first, from the bottom up. Cuts follow, fastest settings first. Each pass goes
-  over all the cuts that share its settings.
+- An area burns nothing if, swept alone, the middle of no row would pass through what it covers, to
+  the nanometer. It's then in no patch. One that burns anything counts with its whole outline, even
+  if its patch's rows miss it.
+- Patches are engraved first, from the bottom up. Cuts follow, fastest settings first. Each pass
+  goes over all the cuts that share its settings.
 - An outline that crosses itself is filled by the even-odd rule.
 - Each time is rounded to the nearest millisecond. The sheet and tube wear are rounded up to a cent.
 - Lengths, speeds and angles have at most 3 decimal places, and prices 2. More are refused, not
