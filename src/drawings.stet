@@ -3,16 +3,16 @@ part proofs/drawings
 
 import json { Json }
 import ./engraving
-import ./geometry { Arc, Bounds, Line, Outline, Point, bounds_around, holds }
+import ./geometry { Arc, Bounds, Line, Outline, Point, Shape, bounds_around, holds }
 import ./makerspace { Material }
 import ./refusals { Refusal }
 
 // Each `setting` names one of the material's settings.
 pub data CutLayer { setting: Text, lines: List<Line> = [], arcs: List<Arc> = [] }
-pub data Area { setting: Text, outline: Outline }
+pub data Area { setting: Text, outline: Outline, holes: List<Outline> = [] }
 pub data Drawing is Json { cut: List<CutLayer> = [], engrave: List<Area> = [] }
 
-// Returns the rectangle around everything that's drawn, or none if nothing is.
+// Returns the rectangle around the lines, arcs and outlines, or none if there aren't any.
 pub fn Drawing.bounds(self) -> Bounds? {
   claim (result is not none) == @has_anything()
   claim every part: Bounds {
@@ -31,6 +31,28 @@ pub fn Drawing.bounds(self) -> Bounds? {
   corners = @engrave.flat_map(area => area.outline.map(point => point.bounds()))
   bounds_around(lines + arcs + corners)
 }
+
+// Returns the rectangle that has to fit the bed. Holes may stick out of their outlines.
+internal fn Drawing.bounds_with_holes(self) -> Bounds? {
+  claim (result is not none) == @has_anything()
+  claim every part: Bounds {
+    if @has_part_or_hole(part) { result is some(outer) and holds(outer, part) }
+  }
+
+  claim if result is some(outer) {
+    any part: Bounds { @has_part_or_hole(part) and part.left == outer.left }
+      and any part: Bounds { @has_part_or_hole(part) and part.bottom == outer.bottom }
+      and any part: Bounds { @has_part_or_hole(part) and part.right == outer.right }
+      and any part: Bounds { @has_part_or_hole(part) and part.top == outer.top }
+  }
+
+  solid = try @bounds()
+  holes = @engrave.flat_map(area => area.holes)
+  corners = holes.flat_map(hole => hole.map(point => point.bounds()))
+  solid.union(bounds_around(corners) else solid)
+}
+
+internal fn Area.shape(self) -> Shape { Shape { outline: @outline, holes: @holes } }
 
 internal fn Drawing.check_settings(self, material: Material) {
   claim succeeds == @has_known_settings(material)
@@ -61,7 +83,7 @@ internal fn Drawing.without_blanks(self, material: Material) -> Drawing {
   Drawing {
     cut: burning_cuts(@cut),
     engrave: @engrave.filter(area => {
-      engraving.burns_anything(area.outline, material.engrave[area.setting].line_spacing)
+      engraving.burns_anything(area.shape(), material.engrave[area.setting].line_spacing)
     }),
   }
 }
@@ -144,7 +166,7 @@ spec fn CutLayer.burns(self) -> Bool {
 
 spec fn Area.burns(self, material: Material) -> Bool {
   material.engrave.get(@setting) is some(settings)
-    and engraving.burns(@outline, settings.line_spacing)
+    and engraving.burns(Shape { outline: @outline, holes: @holes }, settings.line_spacing)
 }
 
 pub spec fn Drawing.has_known_settings(self, material: Material) -> Bool {
@@ -168,6 +190,12 @@ pub spec fn Drawing.has_part(self, part: Bounds) -> Bool {
   @cut.any(layer => layer.lines.any(line => is_between(part, line.from, line.to)))
     or @cut.any(layer => layer.arcs.any(arc => part == arc.bounds()))
     or @engrave.any(area => area.outline.any(corner => is_between(part, corner, corner)))
+}
+
+pub spec fn Drawing.has_part_or_hole(self, part: Bounds) -> Bool {
+  @has_part(part) or any area in @engrave {
+    area.holes.any(hole => hole.any(corner => is_between(part, corner, corner)))
+  }
 }
 
 spec fn is_between(part: Bounds, a: Point, b: Point) -> Bool {

@@ -1,7 +1,8 @@
 // Times the side-to-side sweeps that fill an area.
 part proofs/engraving
 
-import ./geometry { Bounds, Length, Mm, Outline, Point, Vector, outline_bounds }
+import ./beam { Beam, Border, Crossing, Nanometers }
+import ./geometry { Bounds, Length, Mm, Outline, Point, Shape, Vector, outline_bounds }
 import ./makerspace { EngraveSettings }
 import ./motion { Head }
 
@@ -9,6 +10,10 @@ import ./motion { Head }
 pub data Estimate { sweeping: F64, burning: F64 }
 
 type Edge { low: Point, high: Point }
+
+// One edge of a border. It counts from `bottom` up to `top`, in microns, which leaves out any part
+// of a hole that's above or below its shape.
+type BorderEdge { edge: Edge, border: Border, bottom: Int, top: Int }
 
 // A row's middle is at `scaled_y / scale` microns.
 type Row { scaled_y: Int, scale: Int }
@@ -19,11 +24,11 @@ type Sweeps { swept: i128 = 0, burned: i128 = 0 }
 // The head works from the area's lower left to its upper right. Travel is added to its own time.
 pub fn estimate(
   edit head: Head,
-  outline: Outline,
+  shape: Shape,
   settings: EngraveSettings,
   drawing: Bounds,
 ) -> Estimate {
-  area = outline_bounds(outline)
+  area = outline_bounds(shape.outline)
   head.visit(
     drawing.locate(area.left, area.bottom),
     drawing.locate(area.right, area.top),
@@ -31,7 +36,7 @@ pub fn estimate(
   )
 
   rows = row_count(area, settings.line_spacing)
-  sweeps = sweep(edges(outline), area, rows)
+  sweeps = sweep([shape], area, rows)
   (speed, passes) = (F64(settings.speed), F64(settings.passes))
 
   // To burn evenly, the head speeds up and stops outside the area. It steps to the next row
@@ -44,31 +49,33 @@ pub fn estimate(
   }
 }
 
-pub fn burns_anything(outline: Outline, line_spacing: Length) -> Bool {
-  claim result == burns(outline, line_spacing)
+pub fn burns_anything(shape: Shape, line_spacing: Length) -> Bool {
+  claim result == burns(shape, line_spacing)
 
-  area = outline_bounds(outline)
-  proof bounds_are_the_extremes(outline, area)
-  sweep(edges(outline), area, row_count(area, line_spacing), stops_at_first_burn: true).burned > 0
+  area = outline_bounds(shape.outline)
+  proof bounds_are_the_extremes(shape.outline, area)
+  sweep([shape], area, row_count(area, line_spacing), stops_at_first_burn: true).burned > 0
 }
 
-// Whether the middle of any row passes through the inside of the outline.
-pub spec fn burns(outline: [Point], line_spacing: Mm) -> Bool {
-  heights = outline.map(corner => corner.y.units)
+// Whether the middle of any of the shape's own rows passes through what it covers.
+pub spec fn burns(shape: Shape, line_spacing: Mm) -> Bool {
+  heights = shape.outline.map(corner => corner.y.units)
   (bottom, top) = (heights.min() else 0, heights.max() else 0)
   rows = (top - bottom).ceil_div(max(line_spacing.units, 1))
-  burns_in_first(rows, sides(outline), bottom, top, rows)
+  burns_in_first(rows, [shape], bottom, top, rows)
 }
 
 // An outline whose corners are all on one line burns nothing, at any slant.
-pub proof fn flat_outline_burns_nothing(outline: [Point], line_spacing: Mm) {
+pub proof fn flat_outline_burns_nothing(shape: Shape, line_spacing: Mm) {
+  spec outline = shape.outline
+
   require every a in outline {
     every b in outline {
       every c in outline { are_in_line(a, b, c) }
     }
   }
 
-  claim not burns(outline, line_spacing)
+  claim not burns(shape, line_spacing)
 
   sides_in_line_burn_nothing(sides(outline))
 }
@@ -78,25 +85,42 @@ spec fn are_in_line(a: Point, b: Point, c: Point) -> Bool {
     == (b.y.units - a.y.units) * (c.x.units - a.x.units)
 }
 
-spec fn burns_in_first(count: Int, all: [Edge], bottom: Int, top: Int, rows: Int) -> Bool {
-  any number in 0..count { has_inside(crossings(all, bottom, top, rows, number)) }
-}
-
-// The even-odd rule: somewhere between two crossings, an odd number of them are on the left.
-spec fn has_inside(xs: [Int]) -> Bool {
-  any x in xs {
-    xs.count(other => other <= x) % 2 == 1 and xs.any(other => other > x)
+spec fn burns_in_first(count: Int, shapes: [Shape], bottom: Int, top: Int, rows: Int) -> Bool {
+  any number in 0..count {
+    covered_length(shapes, middle(bottom, top, rows, number), 2 * rows) > 0
   }
 }
 
-// Where the middle of a row meets the sides, in nanometers.
-spec fn crossings(all: [Edge], bottom: Int, top: Int, rows: Int, number: Int) -> [Int] {
-  (scaled_y, scale) = (bottom * 2 * rows + (top - bottom) * (2 * number + 1), 2 * rows)
-  all
-    .filter(side => side.low.y.units * scale <= scaled_y < side.high.y.units * scale)
-    .map(side => crossing(side, scaled_y, scale))
+// The height of a row's middle, in microns, times twice the number of rows.
+spec fn middle(bottom: Int, top: Int, rows: Int, number: Int) -> Int {
+  bottom * 2 * rows + (top - bottom) * (2 * number + 1)
 }
 
+// Counts each nanometer along a row that at least one of the shapes covers.
+spec fn covered_length(shapes: [Shape], scaled_y: Int, scale: Int) -> Int {
+  range_list(-beam.farthest, beam.farthest)
+    .count(x => shapes.any(shape => covers(shape, x, scaled_y, scale)))
+}
+
+spec fn covers(shape: Shape, x: Int, scaled_y: Int, scale: Int) -> Bool {
+  encloses(shape.outline, x, scaled_y, scale)
+    and every hole in shape.holes { not encloses(hole, x, scaled_y, scale) }
+}
+
+// The even-odd rule: the row has met an odd number of sides by the time that it reaches x.
+spec fn encloses(outline: [Point], x: Int, scaled_y: Int, scale: Int) -> Bool {
+  sides(outline).count(side => is_passed(side, x, scaled_y, scale)) % 2 == 1
+}
+
+spec fn is_passed(side: Edge, x: Int, scaled_y: Int, scale: Int) -> Bool {
+  is_met(side, scaled_y, scale) and crossing(side, scaled_y, scale) <= x
+}
+
+spec fn is_met(side: Edge, scaled_y: Int, scale: Int) -> Bool {
+  side.low.y.units * scale <= scaled_y < side.high.y.units * scale
+}
+
+// Where the middle of a row meets a side, in nanometers.
 spec fn crossing(side: Edge, scaled_y: Int, scale: Int) -> Int {
   opaque
 
@@ -117,72 +141,80 @@ fn row_count(area: Bounds, line_spacing: Length) -> Int {
 
 fn to_mm(nanometers: i128) -> F64 { F64(nanometers) / 1e6 }
 
-// Measures a sweep along the middle of each row, from the first edge that it meets to the last.
-fn sweep(all: [Edge], area: Bounds, rows: Int, stops_at_first_burn: Bool = false) -> Sweeps {
+// Measures a sweep along the middle of each row, from the first outline that it meets to the last.
+fn sweep(shapes: [Shape], area: Bounds, rows: Int, stops_at_first_burn: Bool = false) -> Sweeps {
   spec bottom = area.bottom.units
   spec top = area.top.units
 
-  claim (result.burned > 0) == burns_in_first(rows, all, bottom, top, rows)
+  claim (result.burned > 0) == burns_in_first(rows, shapes, bottom, top, rows)
 
-  lowest_first = all.sorted_by(edge => edge.low.y)
-  var reached = 0, active = List<Edge>(), sweeps = Sweeps {}
-  spec var last_y = bottom * 2 * rows
+  var scan = Scan(border_edges(shapes)), sweeps = Sweeps {}
+  var laser = Beam(shapes.map(shape => shape.holes.size))
   for number in 0..rows {
-    invariant 0 <= reached <= lowest_first.size and sweeps.burned >= 0
-    invariant last_y <= bottom * 2 * rows + (top - bottom) * (2 * number + 1)
-    invariant every edge in lowest_first[..reached] { edge.low.y.units * (2 * rows) <= last_y }
-    invariant is_active(active, lowest_first[..reached], last_y, 2 * rows)
-    invariant (sweeps.burned > 0) == burns_in_first(number, all, bottom, top, rows)
+    invariant (sweeps.burned > 0) == burns_in_first(number, shapes, bottom, top, rows)
 
     row = Row {
       scaled_y: area.bottom.units * 2 * rows + area.height().units * (2 * number + 1),
       scale: 2 * rows,
     }
 
-    while lowest_first.get(reached) is some(next) and row.has_reached(next.low) {
-      invariant 0 <= reached <= lowest_first.size
-      invariant every edge in lowest_first[..reached] {
-        edge.low.y.units * row.scale <= row.scaled_y
-      }
-
-      invariant is_active(active, lowest_first[..reached], row.scaled_y, row.scale)
-
-      active.push(next)
-      reached += 1
-    }
-
-    active.retain(edge => not row.has_reached(edge.high))
-    spec last_y = row.scaled_y
-    prove every edge in lowest_first[reached..] { edge.low.y.units * row.scale > row.scaled_y }
-    proof active_edges_cross(all, lowest_first, reached, active, row.scaled_y, row.scale)
-    var xs = active.map(edge => edge.x_at(row))
-    prove xs == active.map(edge => crossing(edge, row.scaled_y, row.scale))
-    xs.sort_by(x => x)
-    proof order_is_ignored(xs, crossings(all, bottom, top, rows, number))
-    sweeps.add_row(xs)
+    crossings = scan.rise_to(row)
+    sweeps.swept += swept_length(crossings)
+    sweeps.burned += laser.sweep(crossings)
     if stops_at_first_burn and sweeps.burned > 0 { break }
   }
 
   sweeps
 }
 
-fn Sweeps.add_row(edit self, xs: [Int]) {
-  proved require xs.is_sorted()
-
-  claim @burned >= old @burned and (@burned > old @burned) == has_inside(xs)
-
-  for at in 1..xs.size {
-    invariant @burned >= old @burned and (@burned > old @burned) == has_odd_gap(xs, at)
-
-    length = xs[at] - xs[at - 1]
-    @swept += length
-    if at % 2 == 1 { @burned += length }
-  }
-
-  proof odd_gaps_are_inside(xs)
+// A hole neither shortens a row nor lengthens it.
+fn swept_length(crossings: [Crossing]) -> Int {
+  first = crossings.first_where(each => each.border.number == 0) else return 0
+  last = crossings.last_where(each => each.border.number == 0) else return 0
+  last.x - first.x
 }
 
-fn Row.has_reached(self, corner: Point) -> Bool { corner.y.units * @scale <= @scaled_y }
+// The edges that a row meets, as it rises. Those before `reached` start at or below it.
+type Scan { lowest_first: List<BorderEdge>, reached: Size = 0, active: List<BorderEdge> = [] }
+
+fn Scan.new(all: [BorderEdge]) -> Scan { Scan { lowest_first: all.sorted_by(each => each.bottom) } }
+
+// Returns the row's crossings, from left to right.
+fn Scan.rise_to(edit self, row: Row) -> List<Crossing> {
+  while @lowest_first.get(@reached) is some(next) and row.has_reached(next.bottom) {
+    @active.push(next)
+    @reached += 1
+  }
+
+  @active.retain(each => not row.has_reached(each.top))
+  var crossings = @active.map(each => Crossing { x: each.edge.x_at(row), border: each.border })
+  crossings.sort_by(each => each.x)
+  crossings
+}
+
+fn Row.has_reached(self, microns: Int) -> Bool { microns * @scale <= @scaled_y }
+
+fn border_edges(shapes: [Shape]) -> List<BorderEdge> {
+  var all = List<BorderEdge>()
+  for at, shape in shapes {
+    area = outline_bounds(shape.outline)
+    all.append(edges_within(area, shape.outline, Border { shape: at, number: 0 }))
+    for before, hole in shape.holes {
+      all.append(edges_within(area, hole, Border { shape: at, number: before + 1 }))
+    }
+  }
+
+  all
+}
+
+fn edges_within(area: Bounds, outline: Outline, border: Border) -> List<BorderEdge> {
+  edges(outline).map(edge => BorderEdge {
+    edge,
+    border,
+    bottom: max(edge.low.y.units, area.bottom.units),
+    top: min(edge.high.y.units, area.top.units),
+  })
+}
 
 fn edges(outline: Outline) -> List<Edge> {
   claim result == sides(outline)
@@ -193,9 +225,9 @@ fn edges(outline: Outline) -> List<Edge> {
   })
 }
 
-// In nanometers. It's exact until it's rounded down, so two edges along one line always agree, and
-// nothing is burned between them.
-fn Edge.x_at(self, row: Row) -> Int {
+// It's exact until it's rounded down, so two edges along one line always agree, and nothing is
+// burned between them.
+fn Edge.x_at(self, row: Row) -> Nanometers {
   claim if @low.y.units * row.scale <= row.scaled_y < @high.y.units * row.scale {
     result == crossing(self, row.scaled_y, row.scale)
   }

@@ -8,7 +8,7 @@ const strip: Outline = [Point(0, 0), Point(50, 0), Point(50, 10), Point(0, 10)]
 // Returns the times for sweeping and for burning.
 fn times(outline: Outline, settings: EngraveSettings = fill) -> (F64, F64) {
   var head = Head(sample_space())
-  found = estimate(edit head, outline, settings, outline_bounds(outline))
+  found = estimate(edit head, Shape { outline }, settings, outline_bounds(outline))
   (found.sweeping.round_to(4), found.burning.round_to(4))
 }
 

@@ -27,6 +27,9 @@ pub data Arc is Json { center: Point, radius: Length, start: Angle = 0, sweep: A
 // The corners of an area, in order. Where it crosses itself, it's filled by the even-odd rule.
 pub type Outline = List<Point> where it.size >= 3, "needs at least 3 points"
 
+// It covers what's inside its outline, and inside none of its holes.
+pub data Shape { outline: Outline, holes: List<Outline> = [] }
+
 pub data Dimensions is Json { width: Length, height: Length }
 
 // An upright rectangle around something.

@@ -31,14 +31,14 @@ pub fn quote(space: Space, drawing: Drawing, material: Str, free_minutes: Allowa
   // No two parts of a quoted drawing are further apart than the bed allows.
   claim if succeeds {
     every a: Bounds, b: Bounds {
-      if drawing.has_part(a) and drawing.has_part(b) {
+      if drawing.has_part_or_hole(a) and drawing.has_part_or_hole(b) {
         a.right - b.left <= space.bed.width and a.top - b.bottom <= space.bed.height
       }
     }
   }
 
   claim if fails :larger_than_bed(_, _) {
-    drawing.bounds() is some(outer)
+    drawing.bounds_with_holes() is some(outer)
       and (outer.right - outer.left > space.bed.width
         or outer.top - outer.bottom > space.bed.height)
   }
@@ -102,7 +102,7 @@ pub fn quote(space: Space, drawing: Drawing, material: Str, free_minutes: Allowa
   }
 
   stock = space.materials.get(material) else fail Refusal.unapproved_material(material)
-  drawn = drawing.bounds() else fail Refusal.nothing_to_do
+  drawn = drawing.bounds_with_holes() else fail Refusal.nothing_to_do
   if not drawn.fits(space.bed) { fail Refusal.larger_than_bed(drawn, space.bed) }
   drawing.check_settings(stock)
 
@@ -142,7 +142,7 @@ pub proof fn blank_changes_no_figure(
 
 spec fn can_be_done(space: Space, drawing: Drawing, material: Str) -> Bool {
   space.materials.get(material) is some(stock)
-    and drawing.bounds() is some(outer)
+    and drawing.bounds_with_holes() is some(outer)
     and outer.right - outer.left <= space.bed.width
     and outer.top - outer.bottom <= space.bed.height
     and drawing.has_known_settings(stock)

@@ -4,7 +4,7 @@ import ./drawings { Area, CutLayer }
 import ./geometry { Angle, Arc, Dimensions, Length, Line, Mm, Outline, Point }
 import ./makerspace { Acceleration, CutSettings, Price, Speed }
 import ./samples {
-  Cell, GridLine, NearLine, Places, line, moved, moved_point, rectangle, ring, rounded,
+  Cell, GridLine, NearLine, Places, box, line, moved, moved_point, rectangle, ring, rounded,
   sample_space, touches,
 }
 
@@ -179,7 +179,7 @@ test "what burns nothing still has to fit the bed, and to name a known setting" 
   expect in_demo(drawing, material) fails :unknown_cut_setting("deep")
 }
 
-type Blank = dot | arc | layer | flat_area | between_rows
+type Blank = dot | arc | layer | flat_area | all_hole | between_rows
 
 test "marks that burn nothing change no figure, wherever they are" (
   grid: List<GridLine>,
@@ -198,6 +198,7 @@ test "marks that burn nothing change no figure, wherever they are" (
       :arc => marked.cut[0].arcs.push(Arc { center: from, radius: 140, start: 90, sweep: 0 })
       :layer => marked.cut.push(CutLayer { setting: "twice", lines: [dot(to.x, to.y)] })
       :flat_area => marked.engrave.insert(0, Area { setting: "fill", outline: [from, to, to] })
+      :all_hole => marked.engrave.push(filled(box(9, 2, to.x, to.y), [box(10, 3, to.x, to.y)]))
       :between_rows => marked.engrave.push(Area {
         setting: "fill",
         outline: hourglass.map(corner => moved_point(corner, from)),
@@ -213,6 +214,49 @@ test "an area that burns anything counts with its whole outline" {
   found = engraved(flag_on_a_pole, 0.5)
   expect found.sheet_used == Piece { width: 30, height: 100 }
   expect found.seconds.engraving == 36.2
+}
+
+fn filled(outline: Outline, holes: [Outline] = []) -> Area {
+  Area { setting: "fill", outline, holes }
+}
+
+fn engraved_in_demo(areas: [Area]) -> Quote { in_demo(Drawing { engrave: areas }) }
+
+const square_outline = box(50, 50, 0, 0)
+
+test "a hole turns the beam off, and changes neither the time nor the sheet" {
+  middle = box(30, 30, 10, 10)
+  (area, full_power) = each(
+    (filled(square_outline, [middle]), Seconds(13.333)),
+    (filled(square_outline, [middle, middle]), Seconds(13.333)),
+    (filled(square_outline, [middle, box(20, 30, 30, 10)]), Seconds(10.833)),
+    (filled(square_outline, [box(60, 50, 40, 0)]), Seconds(16.667)),
+    (filled(square_outline, [box(110, 300, -100, -100)]), Seconds(16.667)),
+    (filled(square_outline, [box(10, 10, -100, 20)]), Seconds(20.833)),
+  )
+
+  (solid, found) = (engraved_in_demo([filled(square_outline)]), engraved_in_demo([area]))
+  expect found.seconds == Times { ..solid.seconds, engraving: 183.333, full_power }
+  expect found.sheet_used == Piece { width: 60, height: 60 }
+}
+
+test "a hole has to fit the bed, but not the sheet" {
+  wide = filled(square_outline, [box(660, 50, 40, 0)])
+  reason = engraved_in_demo([wide]).material catch refusal { "{refusal}" }
+  expect reason == "the drawing is 700 x 50 mm, but the bed is 600 x 400 mm"
+
+  large = Drawing { engrave: [filled(square_outline, [box(560, 400, 40, 0)])] }
+  expect in_demo(large, "acrylic-6mm").sheet_used == Piece { width: 60, height: 60 }
+}
+
+test "an area that its holes take out burns nothing" {
+  outline = box(50, 50, 60, 0)
+  [a, b, c, d] = outline else panic("it has four corners")
+  blank = each(filled(outline, [outline]), filled(outline, [[a, b, c], [c, d, a]]))
+  expect engraved_in_demo([blank]) fails :nothing_to_do
+
+  square = filled(square_outline)
+  expect engraved_in_demo([square, blank]) == engraved_in_demo([square])
 }
 
 // The first two have the same settings. `seconds` is for cutting 10 mm, in all its passes.

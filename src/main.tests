@@ -93,3 +93,14 @@ test "input that can't be used exits with 2" with scenarios {
     expect run_command("stopped coasters plywood-3mm").exit_code == 2
   })
 }
+
+test "a hole is read and checked like any outline" with scenarios {
+  area = `{"engrave": [{"setting": "fill", "outline": [[0, 0], [50, 0], [50, 50], [0, 50]], `
+  with_demo(() => {
+    write_file("ring", area + `"holes": [[[10, 10], [40, 10], [40, 40], [10, 40]]]}]}`)
+    write_file("slit", area + `"holes": [[[10, 10], [40, 10]]]}]}`)
+    expect run_command("space ring plywood-3mm").stdout.contains("13.333 s at full power")
+    expect run_command("space slit plywood-3mm")
+      == failure(2, `in the drawing: "engrave[0].holes[0]": needs at least 3 points`)
+  })
+}

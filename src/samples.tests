@@ -1,6 +1,6 @@
 // Values that several modules' tests share.
 import math { tau }
-import ./geometry { Coordinate, Dimensions, Line, Mm, Point }
+import ./geometry { Coordinate, Dimensions, Line, Mm, Outline, Point }
 import ./makerspace { CutSettings, EngraveSettings, Material, Space }
 
 pub fn line(x1: Coordinate, y1: Coordinate, x2: Coordinate, y2: Coordinate) -> Line {
@@ -14,6 +14,11 @@ pub fn rectangle(left: Mm, bottom: Mm, right: Mm, top: Mm) -> List<Line> {
     line(right, top, left, top),
     line(left, top, left, bottom),
   ]
+}
+
+// An upright rectangle, with its lower left corner at (x, y).
+pub fn box(width: Mm, height: Mm, x: Mm, y: Mm) -> Outline {
+  [Point(x, y), Point(x + width, y), Point(x + width, y + height), Point(x, y + height)]
 }
 
 pub type Places = Int where 2 <= it <= 3

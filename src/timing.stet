@@ -5,7 +5,7 @@ import ./billing { JobSeconds, Seconds }
 import ./cutting
 import ./drawings { Drawing }
 import ./engraving
-import ./geometry { Bounds, Mm, Outline, outline_bounds, total_length }
+import ./geometry { Bounds, Mm, Shape, outline_bounds, total_length }
 import ./makerspace { EngraveSettings, Material, Power, Space }
 import ./motion { Head }
 import ./refusals { Refusal }
@@ -101,7 +101,7 @@ fn Tally.new(space: Space, material: Material, drawing: Drawing, bounds: Bounds)
 
   (areas, cuts) = (areas_in_order(drawing, material), batches.of(drawing, material))
   var tally = Tally { head: Head(space) }
-  for (outline, settings) in areas { tally.engrave(outline, settings, bounds) }
+  for (shape, settings) in areas { tally.engrave(shape, settings, bounds) }
   for at, batch in cuts {
     invariant identical(tally.charged_length, cut_length(cuts[..at]))
     invariant identical(tally.cutting, cutting_time(cuts[..at]))
@@ -114,16 +114,16 @@ fn Tally.new(space: Space, material: Material, drawing: Drawing, bounds: Bounds)
 }
 
 // Areas are engraved from the bottom up, whatever order they were drawn in.
-fn areas_in_order(drawing: Drawing, material: Material) -> List<(Outline, EngraveSettings)> {
-  areas = drawing.engrave.map(area => (area.outline, material.engrave[area.setting]))
-  areas.sorted_by(((outline, settings)) => {
-    bounds = outline_bounds(outline)
+fn areas_in_order(drawing: Drawing, material: Material) -> List<(Shape, EngraveSettings)> {
+  areas = drawing.engrave.map(area => (area.shape(), material.engrave[area.setting]))
+  areas.sorted_by(((shape, settings)) => {
+    bounds = outline_bounds(shape.outline)
     (bounds.bottom, bounds.left, bounds.top, bounds.right, settings)
   })
 }
 
-fn Tally.engrave(edit self, outline: Outline, settings: EngraveSettings, bounds: Bounds) {
-  found = engraving.estimate(edit @head, outline, settings, bounds)
+fn Tally.engrave(edit self, shape: Shape, settings: EngraveSettings, bounds: Bounds) {
+  found = engraving.estimate(edit @head, shape, settings, bounds)
   @engraving += found.sweeping
   @burn(found.burning, settings.power)
 }
