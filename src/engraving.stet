@@ -1,10 +1,11 @@
-// Times the side-to-side sweeps that fill an area.
+// Times the side-to-side sweeps that fill a patch.
 part proofs/engraving
 
 import ./beam { Beam, Border, Crossing, Nanometers }
 import ./geometry { Bounds, Length, Mm, Outline, Point, Shape, Vector, outline_bounds }
 import ./makerspace { EngraveSettings }
 import ./motion { Head }
+import ./patches { Patch }
 
 // `sweeping` is the whole time for all the passes, and `burning` is the part with the beam on.
 pub data Estimate { sweeping: F64, burning: F64 }
@@ -21,14 +22,9 @@ type Row { scaled_y: Int, scale: Int }
 // In nanometers, over all the rows.
 type Sweeps { swept: i128 = 0, burned: i128 = 0 }
 
-// The head works from the area's lower left to its upper right. Travel is added to its own time.
-pub fn estimate(
-  edit head: Head,
-  shape: Shape,
-  settings: EngraveSettings,
-  drawing: Bounds,
-) -> Estimate {
-  area = outline_bounds(shape.outline)
+// The head works from the patch's lower left to its upper right. Travel is added to its own time.
+pub fn estimate(edit head: Head, patch: Patch, drawing: Bounds) -> Estimate {
+  Patch { settings, bounds: area, shapes } = patch
   head.visit(
     drawing.locate(area.left, area.bottom),
     drawing.locate(area.right, area.top),
@@ -36,10 +32,10 @@ pub fn estimate(
   )
 
   rows = row_count(area, settings.line_spacing)
-  sweeps = sweep([shape], area, rows)
+  sweeps = sweep(shapes, area, rows)
   (speed, passes) = (F64(settings.speed), F64(settings.passes))
 
-  // To burn evenly, the head speeds up and stops outside the area. It steps to the next row
+  // To burn evenly, the head speeds up and stops outside the patch. It steps to the next row
   // meanwhile.
   step = head.hop_time(Vector.zero(), Vector { x: 0.0, y: F64(settings.line_spacing) })
   turning = F64(rows) * max(2.0 * speed / head.acceleration, step)

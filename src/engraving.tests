@@ -8,7 +8,7 @@ const strip: Outline = [Point(0, 0), Point(50, 0), Point(50, 10), Point(0, 10)]
 // Returns the times for sweeping and for burning.
 fn times(outline: Outline, settings: EngraveSettings = fill) -> (F64, F64) {
   var head = Head(sample_space())
-  found = estimate(edit head, Shape { outline }, settings, outline_bounds(outline))
+  found = estimate(edit head, Patch(settings, [Shape { outline }]), outline_bounds(outline))
   (found.sweeping.round_to(4), found.burning.round_to(4))
 }
 
@@ -70,4 +70,68 @@ test "the largest outline is measured without overflow" {
   corner: geometry.Coordinate = 1_000_000
   outline = [Point(-corner, -corner), Point(corner, -corner), Point(corner, corner)]
   expect times(outline, EngraveSettings { ..fill, line_spacing: 1000 }).1 == 20_000_000.0
+}
+
+// Corners are 6 mm apart, and a row's middle is often level with one.
+type Corners = [(Cell, Cell); 4]
+
+fn outline_of(corners: Corners) -> Outline {
+  corners[..].map(((x, y)) => Point(Mm(6 * x), Mm(6 * y)))
+}
+
+fn xs_at(outline: Outline, y: F64) -> List<F64> {
+  var xs = List<F64>()
+  for at, corner in outline {
+    (a, b) = (corner.vector(), outline[(at + 1) % outline.size].vector())
+    if (a.y > y) != (b.y > y) { xs.push(a.x + (b.x - a.x) * (y - a.y) / (b.y - a.y)) }
+  }
+
+  xs
+}
+
+// Returns a row's swept and burned lengths, by trying a spot between each two crossings.
+fn plain_row(shapes: [Shape], y: F64) -> (F64, F64) {
+  outer = shapes.flat_map(shape => xs_at(shape.outline, y)).sorted()
+  xs = (outer + shapes.flat_map(shape => shape.holes.flat_map(hole => xs_at(hole, y)))).sorted()
+  var burned = 0.0
+  for at in 1..xs.size {
+    x = (xs[at - 1] + xs[at]) / 2.0
+    is_on = shapes.any(shape => {
+      is_inside(shape.outline, x, y) and not shape.holes.any(hole => is_inside(hole, x, y))
+    })
+
+    if is_on { burned += xs[at] - xs[at - 1] }
+  }
+
+  (if outer.is_empty() { 0.0 } else { outer[outer.size - 1] - outer[0] }, burned)
+}
+
+test "a patch's times are those of trying each shape and hole on each row" (
+  first: Corners,
+  more: List<(Corners, [Corners?; 3])>,
+) {
+  shapes = [Shape { outline: outline_of(first) }] + more.first_items(5).map(((outline, holes)) => {
+    Shape {
+      outline: outline_of(outline),
+      holes: holes.filter_map(hole => hole.map(corners => outline_of(corners))),
+    }
+  })
+
+  spacing = each(1, 5, 12)
+  patch =
+    Patch(EngraveSettings { speed: 100, power: 50, line_spacing: Mm(spacing), passes: 2 }, shapes)
+  (bottom, height) = (F64(patch.bounds.bottom), F64(patch.bounds.height()))
+  var swept = 0.0, burned = 0.0, rows = 0
+  while F64(rows * spacing) < height { rows += 1 }
+  for row in 0..rows {
+    lengths = plain_row(shapes, bottom + height * (F64(row) + 0.5) / F64(rows))
+    swept += lengths.0
+    burned += lengths.1
+  }
+
+  // At this acceleration, turning round takes 2 s.
+  var head = Head(makerspace.Space { ..sample_space(), acceleration: 100 })
+  found = estimate(edit head, patch, patch.bounds)
+  expect (found.sweeping - 2.0 * (swept / 100.0 + 2.0 * F64(rows))).abs() < 1e-5
+  expect (found.burning - 2.0 * burned / 100.0).abs() < 1e-5
 }

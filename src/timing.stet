@@ -5,9 +5,10 @@ import ./billing { JobSeconds, Seconds }
 import ./cutting
 import ./drawings { Drawing }
 import ./engraving
-import ./geometry { Bounds, Mm, Shape, outline_bounds, total_length }
-import ./makerspace { EngraveSettings, Material, Power, Space }
+import ./geometry { Bounds, Mm, total_length }
+import ./makerspace { Material, Power, Space }
 import ./motion { Head }
+import ./patches { Patch }
 import ./refusals { Refusal }
 
 // In seconds. It leaves room to round each part of the time, and still fit in a JobSeconds.
@@ -99,9 +100,10 @@ fn Tally.new(space: Space, material: Material, drawing: Drawing, bounds: Bounds)
   claim identical(result.charged_length, cut_length(merged))
   claim identical(result.cutting, cutting_time(merged))
 
-  (areas, cuts) = (areas_in_order(drawing, material), batches.of(drawing, material))
+  sweeps = patches.of(drawing.engrave, material, space.acceleration)
+  cuts = batches.of(drawing, material)
   var tally = Tally { head: Head(space) }
-  for (shape, settings) in areas { tally.engrave(shape, settings, bounds) }
+  for patch in sweeps { tally.engrave(patch, bounds) }
   for at, batch in cuts {
     invariant identical(tally.charged_length, cut_length(cuts[..at]))
     invariant identical(tally.cutting, cutting_time(cuts[..at]))
@@ -113,19 +115,10 @@ fn Tally.new(space: Space, material: Material, drawing: Drawing, bounds: Bounds)
   tally
 }
 
-// Areas are engraved from the bottom up, whatever order they were drawn in.
-fn areas_in_order(drawing: Drawing, material: Material) -> List<(Shape, EngraveSettings)> {
-  areas = drawing.engrave.map(area => (area.shape(), material.engrave[area.setting]))
-  areas.sorted_by(((shape, settings)) => {
-    bounds = outline_bounds(shape.outline)
-    (bounds.bottom, bounds.left, bounds.top, bounds.right, settings)
-  })
-}
-
-fn Tally.engrave(edit self, shape: Shape, settings: EngraveSettings, bounds: Bounds) {
-  found = engraving.estimate(edit @head, shape, settings, bounds)
+fn Tally.engrave(edit self, patch: Patch, bounds: Bounds) {
+  found = engraving.estimate(edit @head, patch, bounds)
   @engraving += found.sweeping
-  @burn(found.burning, settings.power)
+  @burn(found.burning, patch.settings.power)
 }
 
 fn Tally.cut(edit self, batch: Batch, bounds: Bounds) {

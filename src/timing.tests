@@ -53,10 +53,10 @@ test "areas are engraved from the bottom up, whatever order they were drawn in" 
   expect estimate_of(Drawing { engrave: areas }).seconds.travel == 3.807
 }
 
-test "overlapping areas are each charged" {
+test "an area that's drawn twice is swept once" {
   (once, twice) = ([square_area(0, 0)], [square_area(0, 0), square_area(0, 0)])
   expect estimate_of(Drawing { engrave: once }).seconds.engraving == 200
-  expect estimate_of(Drawing { engrave: twice }).seconds.engraving == 400
+  expect estimate_of(Drawing { engrave: twice }).seconds.engraving == 200
 }
 
 test "the beam's time is weighted by each setting's power and passes" {
