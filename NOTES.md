@@ -67,6 +67,7 @@ None.
   goes over all the cuts that share its settings.
 - An outline that crosses itself is filled by the even-odd rule.
 - Each time is rounded to the nearest millisecond. The sheet and tube wear are rounded up to a cent.
+- The receipt's numbers have no commas, as in "Engraved: 250 patches, 1250 rows".
 - Lengths, speeds and angles have at most 3 decimal places, and prices 2. More are refused, not
   rounded, and so is an unknown JSON field.
 - So that the arithmetic is exact, coordinates and lengths are limited to a kilometer, prices to a

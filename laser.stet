@@ -30,6 +30,7 @@ pub type Outline = geometry.Outline
 pub type Quote = pricing.Quote
 pub type Piece = sheet.Piece
 pub type CutLengths = timing.CutLengths
+pub type Engraved = timing.Engraved
 pub type Times = timing.Times
 pub type Minutes = billing.Minutes
 pub type Cost = billing.Cost

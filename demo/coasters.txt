@@ -1,5 +1,6 @@
 Material: plywood-3mm
 Cuts: 923.918 mm drawn, 823.918 mm without duplicates
+Engraved: 1 patch, 600 rows
 
 Cutting     54.928 s
 Cornering    0.040 s

@@ -8,7 +8,8 @@ import ./motion { Head }
 import ./patches { Patch }
 
 // `sweeping` is the whole time for all the passes, and `burning` is the part with the beam on.
-pub data Estimate { sweeping: F64, burning: F64 }
+// `rows` is for one pass.
+pub data Estimate { rows: Int, sweeping: F64, burning: F64 }
 
 type Edge { low: Point, high: Point }
 
@@ -40,6 +41,7 @@ pub fn estimate(edit head: Head, patch: Patch, drawing: Bounds) -> Estimate {
   step = head.hop_time(Vector.zero(), Vector { x: 0.0, y: F64(settings.line_spacing) })
   turning = F64(rows) * max(2.0 * speed / head.acceleration, step)
   Estimate {
+    rows,
     sweeping: (to_mm(sweeps.swept) / speed + turning) * passes,
     burning: to_mm(sweeps.burned) / speed * passes,
   }

@@ -7,12 +7,13 @@ import ./geometry { Bounds }
 import ./makerspace { Space }
 import ./refusals { Refusal }
 import ./sheet { Piece }
-import ./timing { CutLengths, Times }
+import ./timing { CutLengths, Engraved, Times }
 
 pub data Quote is Json {
   material: Text,
   sheet_used: Piece,
   cut_length: CutLengths,
+  engraved: Engraved,
   seconds: Times,
   minutes: Minutes,
   cost: Cost,
@@ -112,7 +113,7 @@ pub fn quote(space: Space, drawing: Drawing, material: Str, free_minutes: Allowa
   portion = sheet.portion(bounds, stock, space.sheet_margin)
     else fail Refusal.larger_than_sheet(bounds, stock.sheet)
 
-  timing.Estimate { seconds, cut_length } = timing.estimate(space, stock, work, bounds)
+  timing.Estimate { seconds, cut_length, engraved } = timing.estimate(space, stock, work, bounds)
   usage = Usage {
     time: seconds.total,
     full_power_time: seconds.full_power,
@@ -120,7 +121,7 @@ pub fn quote(space: Space, drawing: Drawing, material: Str, free_minutes: Allowa
   }
 
   billing.Bill { minutes, cost } = billing.bill(space, usage, free_minutes)
-  Quote { material, sheet_used: portion.piece, cut_length, seconds, minutes, cost }
+  Quote { material, sheet_used: portion.piece, cut_length, engraved, seconds, minutes, cost }
 }
 
 // If a job is quoted both with and without something that burns nothing, the quotes are the same.

@@ -26,6 +26,7 @@ test "a rectangle's quote is as worked out by hand" {
     material: "plywood",
     sheet_used: Piece { width: 500, height: 200 },
     cut_length: CutLengths { drawn: 1360, charged: 1360 },
+    engraved: Engraved { patches: 0, rows: 0 },
     seconds: Times {
       cutting: 136,
       cornering: 0.04,

@@ -104,3 +104,13 @@ test "a hole is read and checked like any outline" with scenarios {
       == failure(2, `in the drawing: "engrave[0].holes[0]": needs at least 3 points`)
   })
 }
+
+test "with nothing engraved, the receipt has no line for it, and the JSON has zeros"
+    with scenarios {
+  with_demo(() => {
+    write_file("slit", `{"cut": [{"setting": "score", "lines": [{"from": [0, 0], "to": [9, 0]}]}]}`)
+    expect run_command("space slit plywood-3mm").stdout.contains("without duplicates\n\nCutting")
+    expect run_command("space slit plywood-3mm --json").stdout
+      .contains(`"engraved":{"patches":0,"rows":0}`)
+  })
+}

@@ -3,9 +3,10 @@ import printf
 import unicode
 import ./geometry { size_text }
 import ./laser { Quote }
+import ./timing { Engraved }
 
 pub fn text(quote: Quote) -> Text {
-  Quote { material, sheet_used, cut_length, seconds, minutes, cost } = quote
+  Quote { material, sheet_used, cut_length, engraved, seconds, minutes, cost } = quote
   times: List<List<Text>> = [
     ["Cutting", "{seconds.cutting} s"],
     ["Cornering", "{seconds.cornering} s"],
@@ -24,10 +25,22 @@ pub fn text(quote: Quote) -> Text {
   """
     Material: {printf.replace_control_chars(material)}
     Cuts: {cut_length.drawn} mm drawn, {cut_length.charged} mm without duplicates
-
+    {engraved_line(engraved)}
     {unicode.format_table(times, [:left, :right])}
     {unicode.format_table(costs, [:left, :right])}
     Free minutes left: {minutes.free_left}
 
     """
+}
+
+// Returns a whole line, or nothing if nothing is engraved.
+fn engraved_line(engraved: Engraved) -> Text {
+  Engraved { patches, rows } = engraved
+  if patches == 0 { return "" }
+  "Engraved: {counted(patches, "patch", "patches")}, {counted(rows, "row", "rows")}\n"
+}
+
+// Int.with_noun would add commas, which no other number on the receipt has.
+fn counted(count: Int, one: Str, many: Str) -> Text {
+  "{count} {if count == 1 { one } else { many }}"
 }

@@ -26,7 +26,10 @@ pub data Times is Json {
 
 // The length of the cuts in one pass, before and after duplicates are removed.
 pub data CutLengths is Json { drawn: Mm, charged: Mm }
-pub data Estimate { seconds: Times, cut_length: CutLengths }
+
+// `rows` is the sum of the patches' rows in one pass.
+pub data Engraved is Json { patches: Int, rows: Int }
+pub data Estimate { seconds: Times, cut_length: CutLengths, engraved: Engraved }
 
 // Running totals, in seconds and millimeters, that haven't been rounded.
 type Tally {
@@ -37,6 +40,7 @@ type Tally {
   full_power: F64 = 0.0,
   drawn_length: F64 = 0.0,
   charged_length: F64 = 0.0,
+  engraved: Engraved = Engraved { patches: 0, rows: 0 },
 }
 
 // The drawing should have no blanks, and only settings that the material has.
@@ -60,6 +64,7 @@ pub fn estimate(space: Space, material: Material, drawing: Drawing, bounds: Boun
       drawn: to_mm(tally.drawn_length),
       charged: to_mm(tally.charged_length),
     },
+    engraved: tally.engraved,
   }
 }
 
@@ -119,6 +124,8 @@ fn Tally.engrave(edit self, patch: Patch, bounds: Bounds) {
   found = engraving.estimate(edit @head, patch, bounds)
   @engraving += found.sweeping
   @burn(found.burning, patch.settings.power)
+  @engraved.patches += 1
+  @engraved.rows += found.rows
 }
 
 fn Tally.cut(edit self, batch: Batch, bounds: Bounds) {

@@ -1,6 +1,6 @@
 // Importing the library by its name shows these tests only what another program would see.
 import json
-import laser { Arc, CutLayer, Drawing, Line, Point, Space }
+import laser { Arc, Area, CutLayer, Drawing, Line, Point, Space }
 
 const demo_space: Str = embed "../demo/space.json"
 
@@ -21,4 +21,16 @@ test "another program can tell why a job is refused" {
   expect laser.quote(json.decode<Space>(demo_space), drawing(), "pvc") fails :unapproved_material(
     "pvc"
   )
+}
+
+test "another program can give an area a hole, and read what's engraved" {
+  area = Area {
+    setting: "fill",
+    outline: [Point(0, 0), Point(60, 0), Point(0, 60)],
+    holes: [[Point(0, 0), Point(30, 0), Point(0, 30)]],
+  }
+
+  quote = laser.quote(json.decode<Space>(demo_space), Drawing { engrave: [area] }, "plywood-3mm")
+  expect quote.engraved == laser.Engraved { patches: 1, rows: 600 }
+  expect quote.seconds.full_power == 11.25
 }
