@@ -4,7 +4,7 @@ import ./drawings { Area, CutLayer }
 import ./geometry { Angle, Arc, Dimensions, Length, Line, Mm, Outline, Point }
 import ./makerspace { Acceleration, CutSettings, Price, Speed }
 import ./samples {
-  Cell, GridLine, NearLine, Places, box, line, moved, moved_point, rectangle, ring, rounded,
+  Cell, GridLine, NearLine, Places, box, filled, line, moved, moved_point, rectangle, ring, rounded,
   sample_space, touches,
 }
 
@@ -215,10 +215,6 @@ test "an area that burns anything counts with its whole outline" {
   found = engraved(flag_on_a_pole, 0.5)
   expect found.sheet_used == Piece { width: 30, height: 100 }
   expect found.seconds.engraving == 36.2
-}
-
-fn filled(outline: Outline, holes: [Outline] = []) -> Area {
-  Area { setting: "fill", outline, holes }
 }
 
 fn engraved_in_demo(areas: [Area]) -> Quote { in_demo(Drawing { engrave: areas }) }

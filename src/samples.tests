@@ -1,5 +1,6 @@
 // Values that several modules' tests share.
 import math { tau }
+import ./drawings { Area }
 import ./geometry { Coordinate, Dimensions, Line, Mm, Outline, Point }
 import ./makerspace { CutSettings, EngraveSettings, Material, Space }
 
@@ -19,6 +20,10 @@ pub fn rectangle(left: Mm, bottom: Mm, right: Mm, top: Mm) -> List<Line> {
 // An upright rectangle, with its lower left corner at (x, y).
 pub fn box(width: Mm, height: Mm, x: Mm, y: Mm) -> Outline {
   [Point(x, y), Point(x + width, y), Point(x + width, y + height), Point(x, y + height)]
+}
+
+pub fn filled(outline: Outline, holes: [Outline] = []) -> Area {
+  Area { setting: "fill", outline, holes }
 }
 
 pub type Places = Int where 2 <= it <= 3
