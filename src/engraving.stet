@@ -16,6 +16,7 @@ type Edge { low: Point, high: Point }
 // One edge of a border. It counts from `bottom` up to `top`, in microns, which leaves out any part
 // of a hole that's above or below its shape.
 type BorderEdge { edge: Edge, border: Border, bottom: Int, top: Int }
+  claim @edge.low.y.units <= @bottom and @top <= @edge.high.y.units
 
 // A row's middle is at `scaled_y / scale` microns.
 type Row { scaled_y: Int, scale: Int }
@@ -75,7 +76,9 @@ pub proof fn flat_outline_burns_nothing(shape: Shape, line_spacing: Mm) {
 
   claim not burns(shape, line_spacing)
 
-  sides_in_line_burn_nothing(sides(outline))
+  prove every scaled_y: Int, scale: Int { covered_length([shape], scaled_y, scale) == 0 } by {
+    flat_shape_covers_nothing(shape, scaled_y, scale)
+  }
 }
 
 spec fn are_in_line(a: Point, b: Point, c: Point) -> Bool {
@@ -89,6 +92,11 @@ spec fn burns_in_first(count: Int, shapes: [Shape], bottom: Int, top: Int, rows:
   }
 }
 
+spec fn covered_in_first(count: Int, shapes: [Shape], bottom: Int, top: Int, rows: Int) -> Int {
+  range_list(0, count)
+    .sum(number => covered_length(shapes, middle(bottom, top, rows, number), 2 * rows))
+}
+
 // The height of a row's middle, in microns, times twice the number of rows.
 spec fn middle(bottom: Int, top: Int, rows: Int, number: Int) -> Int {
   bottom * 2 * rows + (top - bottom) * (2 * number + 1)
@@ -96,22 +104,27 @@ spec fn middle(bottom: Int, top: Int, rows: Int, number: Int) -> Int {
 
 // Counts each nanometer along a row that at least one of the shapes covers.
 spec fn covered_length(shapes: [Shape], scaled_y: Int, scale: Int) -> Int {
-  range_list(-beam.farthest, beam.farthest)
-    .count(x => shapes.any(shape => covers(shape, x, scaled_y, scale)))
+  opaque
+
+  claim result >= 0
+
+  range_list(-beam.farthest, beam.farthest).count(x => is_covered(shapes, x, scaled_y, scale))
+}
+
+spec fn is_covered(shapes: [Shape], x: Int, scaled_y: Int, scale: Int) -> Bool {
+  any shape in shapes { covers(shape, x, scaled_y, scale) }
 }
 
 spec fn covers(shape: Shape, x: Int, scaled_y: Int, scale: Int) -> Bool {
-  encloses(shape.outline, x, scaled_y, scale)
-    and every hole in shape.holes { not encloses(hole, x, scaled_y, scale) }
+  sides_passed(shape.outline, x, scaled_y, scale) % 2 == 1
+    and every hole in shape.holes { sides_passed(hole, x, scaled_y, scale) % 2 == 0 }
 }
 
-// The even-odd rule: the row has met an odd number of sides by the time that it reaches x.
-spec fn encloses(outline: [Point], x: Int, scaled_y: Int, scale: Int) -> Bool {
-  sides(outline).count(side => is_passed(side, x, scaled_y, scale)) % 2 == 1
-}
-
-spec fn is_passed(side: Edge, x: Int, scaled_y: Int, scale: Int) -> Bool {
-  is_met(side, scaled_y, scale) and crossing(side, scaled_y, scale) <= x
+// The number of sides that a row has met by the time that it reaches x. It's odd inside the
+// outline.
+spec fn sides_passed(outline: [Point], x: Int, scaled_y: Int, scale: Int) -> Int {
+  sides(outline)
+    .count(side => is_met(side, scaled_y, scale) and crossing(side, scaled_y, scale) <= x)
 }
 
 spec fn is_met(side: Edge, scaled_y: Int, scale: Int) -> Bool {
@@ -145,10 +158,15 @@ fn sweep(shapes: [Shape], area: Bounds, rows: Int, stops_at_first_burn: Bool = f
   spec top = area.top.units
 
   claim (result.burned > 0) == burns_in_first(rows, shapes, bottom, top, rows)
+  claim stops_at_first_burn or result.burned == covered_in_first(rows, shapes, bottom, top, rows)
 
-  var scan = Scan(border_edges(shapes)), sweeps = Sweeps {}
+  var scan = Scan(shapes), sweeps = Sweeps {}
   var laser = Beam(shapes.map(shape => shape.holes.size))
   for number in 0..rows {
+    invariant are_edges_of(scan.lowest_first, shapes) and laser.is_outside()
+    invariant scan.is_ready_for(middle(bottom, top, rows, number), 2 * rows)
+    invariant 0 <= sweeps.burned
+      and sweeps.burned == covered_in_first(number, shapes, bottom, top, rows)
     invariant (sweeps.burned > 0) == burns_in_first(number, shapes, bottom, top, rows)
 
     row = Row {
@@ -157,6 +175,8 @@ fn sweep(shapes: [Shape], area: Bounds, rows: Int, stops_at_first_burn: Bool = f
     }
 
     crossings = scan.rise_to(row)
+    proof beam_is_on_where_covered(crossings, scan.lowest_first, shapes, row.scaled_y, row.scale)
+    proof stays_ready(scan, row.scaled_y, middle(bottom, top, rows, number + 1), row.scale)
     sweeps.swept += swept_length(crossings)
     sweeps.burned += laser.sweep(crossings)
     if stops_at_first_burn and sweeps.burned > 0 { break }
@@ -175,30 +195,58 @@ fn swept_length(crossings: [Crossing]) -> Int {
 // The edges that a row meets, as it rises. Those before `reached` start at or below it.
 type Scan { lowest_first: List<BorderEdge>, reached: Size = 0, active: List<BorderEdge> = [] }
 
-fn Scan.new(all: [BorderEdge]) -> Scan { Scan { lowest_first: all.sorted_by(each => each.bottom) } }
+fn Scan.new(shapes: [Shape]) -> Scan {
+  claim are_edges_of(result.lowest_first, shapes)
+  claim every scaled_y: Int, scale: Int { result.is_ready_for(scaled_y, scale) }
+
+  var all = border_edges(shapes)
+  spec before = all
+  all.sort_by(each => each.bottom)
+  proof order_of_edges_is_ignored(before, all, shapes)
+  Scan { lowest_first: all }
+}
 
 // Returns the row's crossings, from left to right.
 fn Scan.rise_to(edit self, row: Row) -> List<Crossing> {
+  proved require row.scale > 0, @is_ready_for(row.scaled_y, row.scale)
+
+  claim @lowest_first == old @lowest_first and @is_ready_for(row.scaled_y, row.scale)
+  claim are_crossings_of(result, @lowest_first, row.scaled_y, row.scale)
+
   while @lowest_first.get(@reached) is some(next) and row.has_reached(next.bottom) {
+    invariant @is_ready_for(row.scaled_y, row.scale)
+
     @active.push(next)
     @reached += 1
   }
 
   @active.retain(each => not row.has_reached(each.top))
+  proof active_edges_are_met(self, row.scaled_y, row.scale)
   var crossings = @active.map(each => Crossing { x: each.edge.x_at(row), border: each.border })
+  spec before = crossings
   crossings.sort_by(each => each.x)
+  proof met_edges_cross(crossings, before, @active, @lowest_first, row.scaled_y, row.scale)
   crossings
 }
 
 fn Row.has_reached(self, microns: Int) -> Bool { microns * @scale <= @scaled_y }
 
 fn border_edges(shapes: [Shape]) -> List<BorderEdge> {
+  claim are_edges_of(result, shapes)
+
   var all = List<BorderEdge>()
   for at, shape in shapes {
+    invariant are_edges_before(all, shapes, at, 0)
+
     area = outline_bounds(shape.outline)
-    all.append(edges_within(area, shape.outline, Border { shape: at, number: 0 }))
-    for before, hole in shape.holes {
-      all.append(edges_within(area, hole, Border { shape: at, number: before + 1 }))
+    for number in 0..shape.holes.size + 1 {
+      invariant are_edges_before(all, shapes, at, number)
+
+      outline = if number == 0 { shape.outline } else { shape.holes[number - 1] }
+      border = Border { shape: at, number }
+      added = edges_within(area, outline, border)
+      proof one_more_border(all, added, shapes, area, border)
+      all.append(added)
     }
   }
 
@@ -206,6 +254,8 @@ fn border_edges(shapes: [Shape]) -> List<BorderEdge> {
 }
 
 fn edges_within(area: Bounds, outline: Outline, border: Border) -> List<BorderEdge> {
+  claim are_sides_within(result, area, outline, border)
+
   edges(outline).map(edge => BorderEdge {
     edge,
     border,
