@@ -108,7 +108,7 @@ pub fn quote(space: Space, drawing: Drawing, material: Str, free_minutes: Allowa
   drawing.check_settings(stock)
 
   // From here on, only what burns counts.
-  work = drawing.without_blanks(stock)
+  work = drawing.without_blanks(stock).without_repeats()
   bounds = work.bounds() else fail Refusal.nothing_to_do
   portion = sheet.portion(bounds, stock, space.sheet_margin)
     else fail Refusal.larger_than_sheet(bounds, stock.sheet)
@@ -141,6 +141,23 @@ pub proof fn blank_changes_no_figure(
   drawings.blank_is_left_out(marked, clean, space.materials[material])
 }
 
+// Reordering areas or their holes, or drawing an area again, leaves the quote as it was.
+pub proof fn order_and_repeats_change_no_figure(
+  space: Space,
+  drawing: Drawing,
+  redrawn: Drawing,
+  material: Str,
+  free_minutes: Allowance,
+) {
+  require space.materials.has(material), drawing.has_same_marks_as(redrawn)
+
+  claim if quote(space, drawing, material, free_minutes) returns a {
+    if quote(space, redrawn, material, free_minutes) returns b { a == b }
+  }
+
+  drawings.same_marks_are_same_work(drawing, redrawn, space.materials[material])
+}
+
 spec fn can_be_done(space: Space, drawing: Drawing, material: Str) -> Bool {
   space.materials.get(material) is some(stock)
     and drawing.bounds_with_holes() is some(outer)
@@ -148,7 +165,7 @@ spec fn can_be_done(space: Space, drawing: Drawing, material: Str) -> Bool {
     and outer.top - outer.bottom <= space.bed.height
     and drawing.has_known_settings(stock)
     and drawing.burns(stock)
-    and drawing.without_blanks(stock).bounds() is some(burned)
+    and work_in(space, drawing, material).bounds() is some(burned)
     and sheet.fits_either_way(burned, stock.sheet)
 }
 
@@ -156,5 +173,5 @@ spec fn can_be_done(space: Space, drawing: Drawing, material: Str) -> Bool {
 spec fn work_in(space: Space, drawing: Drawing, material: Str) -> Drawing {
   require space.materials.has(material)
 
-  drawing.without_blanks(space.materials[material])
+  drawing.without_blanks(space.materials[material]).without_repeats()
 }

@@ -1,4 +1,4 @@
-// Why one more blank makes no difference to what's left once the blanks are taken out.
+// Why blanks, repeated areas and the order of areas make no difference to the work that's priced.
 part of drawings
 
 pub proof fn blank_is_left_out(marked: Drawing, clean: Drawing, material: Material) {
@@ -42,4 +42,145 @@ proof fn dot_is_left_out(more: CutLayer, fewer: CutLayer) {
   require adds_dot(more, fewer)
 
   claim more.without_dots() == fewer.without_dots()
+}
+
+pub proof fn same_marks_are_same_work(a: Drawing, b: Drawing, material: Material) {
+  require a.has_same_marks_as(b)
+
+  claim if a.without_blanks(material) returns first {
+    if b.without_blanks(material) returns second {
+      first.without_repeats() == second.without_repeats()
+    }
+  }
+
+  same_areas_burn(a.engrave, b.engrave, material)
+  same_areas_burn(b.engrave, a.engrave, material)
+  if a.without_blanks(material) returns first {
+    if b.without_blanks(material) returns second {
+      prove first.cut == second.cut
+      repeats_are_left_out(first, second)
+    }
+  }
+}
+
+proof fn same_areas_burn(areas: [Area], wanted: [Area], material: Material) {
+  require has_each_area(areas, wanted)
+
+  claim has_each_area(
+    areas.filter(area => area.burns(material)),
+    wanted.filter(area => area.burns(material)),
+  )
+
+  prove every a in wanted {
+    every b in areas {
+      if is_same_area(a, b) { a.burns(material) == b.burns(material) }
+    }
+  } by {
+    if material.engrave.get(a.setting) is some(settings) {
+      engraving.order_of_holes_is_ignored(
+        Shape { outline: a.outline, holes: a.holes },
+        Shape { outline: b.outline, holes: b.holes },
+        settings.line_spacing,
+      )
+    }
+  }
+}
+
+proof fn repeats_are_left_out(a: Drawing, b: Drawing) {
+  require a.has_same_marks_as(b)
+
+  claim a.without_repeats() == b.without_repeats()
+
+  (first, second) = (a.without_repeats().engrave, b.without_repeats().engrave)
+  has_each_in_turn(first, a.engrave, b.engrave)
+  has_each_in_turn(first, b.engrave, second)
+  has_each_in_turn(second, b.engrave, a.engrave)
+  has_each_in_turn(second, a.engrave, first)
+  there_is_one_order(first, second)
+}
+
+proof fn has_each_in_turn(a: [Area], b: [Area], c: [Area]) {
+  require has_each_area(a, b), has_each_area(b, c)
+
+  claim has_each_area(a, c)
+}
+
+spec fn are_in_order(areas: [Area]) -> Bool {
+  is_rising(areas) and every area in areas { area.holes.is_sorted() }
+}
+
+spec fn is_rising(areas: [Area]) -> Bool {
+  every j in 0..areas.size {
+    every i in 0..j { areas[i] < areas[j] }
+  }
+}
+
+proof fn sorted_areas_rise_once_deduped(areas: [Area]) {
+  require every at in 1..areas.size { not (areas[at] < areas[at - 1]) }
+
+  claim is_rising(areas.deduped())
+
+  if areas.size > 1 {
+    (before, last) = (areas[..areas.size - 1], areas[areas.size - 1])
+    sorted_areas_rise_once_deduped(before)
+    kept = before.deduped()
+    prove identical(kept[kept.size - 1], areas[areas.size - 2])
+    if last != kept[kept.size - 1] { one_more_rises(kept, last) }
+  }
+}
+
+proof fn one_more_rises(areas: [Area], next: Area) {
+  require areas.size > 0, is_rising(areas)
+  require not (next < areas[areas.size - 1]), next != areas[areas.size - 1]
+
+  claim is_rising(areas + [next])
+
+  prove every at in 0..areas.size { areas[at] < next } by {
+    areas_never_tie(areas[at], areas[areas.size - 1], next)
+  }
+}
+
+proof fn areas_never_tie(a: Area, b: Area, c: Area) {
+  require not (b < a), not (c < b), b != c
+
+  claim a < c
+}
+
+proof fn there_is_one_order(first: [Area], second: [Area]) {
+  require are_in_order(first), are_in_order(second)
+  require has_each_area(first, second), has_each_area(second, first)
+
+  claim first == second
+
+  prove every a in first {
+    every b in second {
+      if is_same_area(a, b) or is_same_area(b, a) { a == b }
+    }
+  } by {
+    sorted_holes_agree(a.holes, b.holes)
+  }
+
+  rising_lists_agree(first, second)
+}
+
+proof fn sorted_holes_agree(a: [Outline], b: [Outline]) {
+  require a.is_sorted(), b.is_sorted(), is_permutation(a, b)
+
+  claim a == b
+
+  permutation_sorted(a, b, (x, y) => x < y)
+}
+
+proof fn rising_lists_agree(a: [Area], b: [Area]) {
+  require is_rising(a),
+    is_rising(b),
+    every area in a { b.has(area) },
+    every area in b { a.has(area) }
+
+  claim a == b
+
+  if a.size > 0 and b.size > 0 {
+    prove a[a.size - 1] == b[b.size - 1]
+    rising_lists_agree(a[..a.size - 1], b[..b.size - 1])
+  }
 }

@@ -14,6 +14,22 @@ proof fn bounds_are_the_extremes(outline: [Point], area: Bounds) {
   claim outline.map(corner => corner.y.units).max() == area.top.units
 }
 
+pub proof fn order_of_holes_is_ignored(a: Shape, b: Shape, line_spacing: Mm) {
+  require a.outline == b.outline, is_permutation(a.holes, b.holes)
+
+  claim burns(a, line_spacing) == burns(b, line_spacing)
+
+  prove every scaled_y: Int, scale: Int {
+    covered_length([a], scaled_y, scale) == covered_length([b], scaled_y, scale)
+  } by {
+    count_same(
+      range_list(-beam.farthest, beam.farthest),
+      x => is_covered([a], x, scaled_y, scale),
+      x => is_covered([b], x, scaled_y, scale),
+    )
+  }
+}
+
 // ## The edges are the sides of the shapes' outlines and holes
 spec fn BorderEdge.counts_at(self, scaled_y: Int, scale: Int) -> Bool {
   @bottom * scale <= scaled_y < @top * scale
