@@ -37,8 +37,8 @@ pub fn Beam.sweep(edit self, crossings: [Crossing]) -> Int {
 
   var burned = 0, x = -farthest
   for at, next in crossings {
+    // The head is inside just the borders that it has crossed an odd number of times.
     invariant @has_crossed(crossings[..at])
-    invariant x == if at == 0 { -farthest } else { crossings[at - 1].x }
     invariant burned == length_on(crossings, x)
 
     proof gap_is_all_on_or_off(self, crossings, at, x, next.x)

@@ -176,7 +176,6 @@ fn sweep(shapes: [Shape], area: Bounds, rows: Int, stops_at_first_burn: Bool = f
 
     crossings = scan.rise_to(row)
     proof beam_is_on_where_covered(crossings, scan.lowest_first, shapes, row.scaled_y, row.scale)
-    proof stays_ready(scan, row.scaled_y, middle(bottom, top, rows, number + 1), row.scale)
     sweeps.swept += swept_length(crossings)
     sweeps.burned += laser.sweep(crossings)
     if stops_at_first_burn and sweeps.burned > 0 { break }
@@ -200,9 +199,7 @@ fn Scan.new(shapes: [Shape]) -> Scan {
   claim every scaled_y: Int, scale: Int { result.is_ready_for(scaled_y, scale) }
 
   var all = border_edges(shapes)
-  spec before = all
   all.sort_by(each => each.bottom)
-  proof order_of_edges_is_ignored(before, all, shapes)
   Scan { lowest_first: all }
 }
 

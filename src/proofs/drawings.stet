@@ -54,12 +54,8 @@ pub proof fn same_marks_are_same_work(a: Drawing, b: Drawing, material: Material
   }
 
   same_areas_burn(a.engrave, b.engrave, material)
-  same_areas_burn(b.engrave, a.engrave, material)
   if a.without_blanks(material) returns first {
-    if b.without_blanks(material) returns second {
-      prove first.cut == second.cut
-      repeats_are_left_out(first, second)
-    }
+    if b.without_blanks(material) returns second { repeats_are_left_out(first, second) }
   }
 }
 
@@ -92,10 +88,7 @@ proof fn repeats_are_left_out(a: Drawing, b: Drawing) {
   claim a.without_repeats() == b.without_repeats()
 
   (first, second) = (a.without_repeats().engrave, b.without_repeats().engrave)
-  has_each_in_turn(first, a.engrave, b.engrave)
-  has_each_in_turn(first, b.engrave, second)
   has_each_in_turn(second, b.engrave, a.engrave)
-  has_each_in_turn(second, a.engrave, first)
   there_is_one_order(first, second)
 }
 
@@ -124,7 +117,6 @@ proof fn sorted_areas_rise_once_deduped(areas: [Area]) {
     (before, last) = (areas[..areas.size - 1], areas[areas.size - 1])
     sorted_areas_rise_once_deduped(before)
     kept = before.deduped()
-    prove identical(kept[kept.size - 1], areas[areas.size - 2])
     if last != kept[kept.size - 1] { one_more_rises(kept, last) }
   }
 }
@@ -134,16 +126,6 @@ proof fn one_more_rises(areas: [Area], next: Area) {
   require not (next < areas[areas.size - 1]), next != areas[areas.size - 1]
 
   claim is_rising(areas + [next])
-
-  prove every at in 0..areas.size { areas[at] < next } by {
-    areas_never_tie(areas[at], areas[areas.size - 1], next)
-  }
-}
-
-proof fn areas_never_tie(a: Area, b: Area, c: Area) {
-  require not (b < a), not (c < b), b != c
-
-  claim a < c
 }
 
 proof fn there_is_one_order(first: [Area], second: [Area]) {

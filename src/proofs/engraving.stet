@@ -182,15 +182,6 @@ proof fn sides_within_are_passed(
         and is_met(each.edge, scaled_y, scale)
         and crossing(each.edge, scaled_y, scale) <= x)
   }
-
-  if counts {
-    counts_agree(
-      all,
-      sides(outline),
-      each => each.is_passed(shape, number, x, scaled_y, scale),
-      side => is_met(side, scaled_y, scale) and crossing(side, scaled_y, scale) <= x,
-    )
-  }
 }
 
 proof fn counts_agree<A: Exact, B: Exact>(a: [A], b: [B], f: fn(A) -> Bool, g: fn(B) -> Bool) {
@@ -199,17 +190,6 @@ proof fn counts_agree<A: Exact, B: Exact>(a: [A], b: [B], f: fn(A) -> Bool, g: f
   claim a.count(f) == b.count(g)
 
   if a.size > 0 { counts_agree(a[..a.size - 1], b[..b.size - 1], f, g) }
-}
-
-proof fn order_of_edges_is_ignored(a: [BorderEdge], b: [BorderEdge], shapes: [Shape]) {
-  require is_permutation(a, b), are_edges_of(a, shapes)
-
-  claim are_edges_of(b, shapes)
-
-  prove every shape: Int, number: Int, x: Int, scaled_y: Int, scale: Int {
-    edges_passed(b, shape, number, x, scaled_y, scale)
-      == edges_passed(a, shape, number, x, scaled_y, scale)
-  }
 }
 
 // ## The scan finds each edge that a row meets
@@ -226,12 +206,6 @@ spec fn Scan.is_ready_for(self, scaled_y: Int, scale: Int) -> Bool {
         @active.count_of(each) == @lowest_first[..@reached].count_of(each)
       }
     }
-}
-
-proof fn stays_ready(scan: Scan, scaled_y: Int, higher: Int, scale: Int) {
-  require scan.is_ready_for(scaled_y, scale), scaled_y <= higher
-
-  claim scan.is_ready_for(higher, scale)
 }
 
 proof fn active_edges_are_met(scan: Scan, scaled_y: Int, scale: Int) {
@@ -293,15 +267,6 @@ proof fn met_edges_cross(
       each => each.border.is_named(shape, number) and each.x <= x,
       each => each.is_passed(shape, number, x, scaled_y, scale),
     )
-    prove beam.passed(sorted, shape, number, x) == beam.passed(found, shape, number, x)
-    prove edges_passed(
-      all.filter(each => each.counts_at(scaled_y, scale)),
-      shape,
-      number,
-      x,
-      scaled_y,
-      scale,
-    ) == edges_passed(all, shape, number, x, scaled_y, scale)
   }
 }
 
@@ -331,12 +296,6 @@ proof fn beam_is_on_where_covered(
   } by {
     beam_is_on_at(crossings, shapes, x, scaled_y, scale)
   }
-
-  count_same(
-    range_list(-beam.farthest, beam.farthest),
-    x => beam.is_on(crossings, x),
-    x => is_covered(shapes, x, scaled_y, scale),
-  )
 }
 
 proof fn beam_is_on_at(crossings: [Crossing], shapes: [Shape], x: Int, scaled_y: Int, scale: Int) {
@@ -374,15 +333,7 @@ proof fn row_ends_outside(outline: [Point], scaled_y: Int, scale: Int) {
 
   prove every side in sides(outline) {
     if is_met(side, scaled_y, scale) { crossing(side, scaled_y, scale) <= beam.farthest }
-  } by {
-    crossing_is_on_the_page(side, scaled_y, scale)
   }
-
-  count_same(
-    sides(outline),
-    side => is_met(side, scaled_y, scale),
-    side => is_met(side, scaled_y, scale) and crossing(side, scaled_y, scale) <= beam.farthest,
-  )
 }
 
 proof fn each_meeting_changes_side(outline: [Point], count: Int, scaled_y: Int, scale: Int) {
@@ -396,16 +347,6 @@ proof fn each_meeting_changes_side(outline: [Point], count: Int, scaled_y: Int, 
   if count > 0 {
     each_meeting_changes_side(outline, count - 1, scaled_y, scale)
   }
-}
-
-proof fn crossing_is_on_the_page(side: Edge, scaled_y: Int, scale: Int) {
-  require is_met(side, scaled_y, scale)
-
-  claim crossing(side, scaled_y, scale) <= beam.farthest
-
-  (below, above) = (scaled_y - side.low.y.units * scale, side.high.y.units * scale - scaled_y)
-  scaling_keeps_order(side.low.x.units, 1_000_000_000, above)
-  scaling_keeps_order(side.high.x.units, 1_000_000_000, below)
 }
 
 // ## A flat outline covers nothing
@@ -431,15 +372,7 @@ proof fn flat_shape_covers_nothing(shape: Shape, scaled_y: Int, scale: Int) {
   }
 
   each_meeting_changes_side(shape.outline, all.size, scaled_y, scale)
-  prove every x: Int { sides_passed(shape.outline, x, scaled_y, scale) % 2 == 0 } by {
-    if sides_passed(shape.outline, x, scaled_y, scale) > 0 {
-      count_same(
-        all,
-        side => is_met(side, scaled_y, scale),
-        side => is_met(side, scaled_y, scale) and crossing(side, scaled_y, scale) <= x,
-      )
-    }
-  }
+  prove every x: Int { sides_passed(shape.outline, x, scaled_y, scale) % 2 == 0 }
 }
 
 proof fn sides_in_line_cross_together(a: Edge, b: Edge, scaled_y: Int, scale: Int) {
