@@ -25,7 +25,7 @@ None.
 
 ## Other rules
 - Two settings are the same if their speed, power and passes are, whatever they're called. For
-  engraving, so must their line spacing be.
+  engraving, their line spacing has to match too.
 - Straight cuts that are exactly in line, and touch or overlap, are first joined into one.
 - A straight cut then overlaps a longer one if both its ends are within 0.03 mm of that one's line,
   carried on past its ends. Exactly 0.03 mm counts. Cuts that drift further apart are two cuts. That
