@@ -1,14 +1,18 @@
 # Notes
 
 ## Open questions
-None.
+- Should a mark that burns nothing turn a job? Take an area of 10 x 400 mm and a dot at (0, 500).
+  That drawing only fits the bed sideways, but turning it would change its price from 8.30 to 1.81,
+  against rule 11. So it's quoted as it would be without the dot, and isn't turned.
+- Should a hole that sticks out of its outline turn a job? It does, since holes have to fit the bed.
+  Rule 11 is taken to mean lines, arcs and areas, and not holes.
 
 ## Rules that must always hold
 1. Where my straight cuts overlap with the same settings, I pay for that stretch only once, and
    not for going back to it either, even if their ends were rounded to two decimal places.
 2. Removing duplicates never loses a cut that I drew, or adds one that I didn't.
 3. A material that isn't in the approved table gets no quote.
-4. A drawing that's larger than the bed gets no quote.
+4. A drawing that's larger than the bed, both as drawn and after a quarter turn, gets no quote.
 5. My free and paid minutes add up exactly to the rounded job time, and I never pay for a minute
    while I have a free one left.
 6. I pay for at least the sheet around what my job burns, and never for more than one sheet.
@@ -22,6 +26,8 @@ None.
 12. Where my areas overlap with the same settings, I pay for that spot once. Drawing an area again
     changes no figure of my quote.
 13. The order of my areas, or of their holes, doesn't change my quote.
+14. If my job is turned, every time, length and price is what I'd get by turning the drawing myself.
+15. A job that fits the bed as drawn is never turned, even if that would be cheaper.
 
 ## Other rules
 - Two settings are the same if their speed, power and passes are, whatever they're called. For
@@ -40,7 +46,14 @@ None.
   of its length.
 - The head stops at a gap of over 0.02 mm between two cuts, even one that a dropped end left.
 - Arcs merge only when their centers, radii and settings are the same.
-- A drawing isn't turned to fit the bed. It may be anywhere on the page, since only its size counts.
+- A drawing may be anywhere on the page, since only its size counts. Exactly the bed's size fits.
+- A drawing that only fits the bed sideways is turned, so that (x, y) goes to (−y, x). The exception
+  is where something burns as drawn, and all that does fits the bed as drawn, with its holes.
+- A turned job's rows still run across the bed's width. So a sliver that the rows would miss as
+  drawn may burn once it's turned, or the reverse. It's charged if it burns as the job lies.
+- A refusal for the bed or the sheet gives the width and height as drawn, even for a turned job.
+- An arc's reach is rounded to a micron as it lies on the bed. Exactly half a micron may round either
+  way, and not always the same way after a turn.
 - The sheet may lie either way, even if it overhangs. A job that fits neither way is refused.
 - The sheet used is one upright rectangle around what burns, with the space's margin on each side as
   far as the sheet reaches. Scraps inside it count as used.
@@ -59,7 +72,8 @@ None.
   quote, and nor does a drawing that burns nothing. Of several true reasons, any may be given.
 - A line of no length, an arc of no sweep and an area that burns nothing take no time or travel, and
   don't move the corner that the head starts from. They don't count toward the sheet used, or
-  whether the job fits it. But they do have to fit the bed, and name a known setting.
+  whether the job fits it. But they do have to name a known setting, and the drawing has to fit the
+  bed with them, one way or the other.
 - An area burns nothing if, swept alone, the middle of no row would pass through what it covers, to
   the nanometer. It's then in no patch. One that burns anything counts with its whole outline, even
   if its patch's rows miss it.
