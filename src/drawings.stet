@@ -54,6 +54,25 @@ internal fn Drawing.bounds_with_holes(self) -> Bounds? {
   solid.union(bounds_around(corners) else solid)
 }
 
+// Gives everything a quarter turn, so that (x, y) goes to (-y, x).
+pub fn Drawing.turned(self) -> Drawing {
+  Drawing { cut: @cut.map(layer => layer.turned()), engrave: @engrave.map(area => area.turned()) }
+}
+
+fn CutLayer.turned(self) -> CutLayer {
+  CutLayer {
+    setting: @setting,
+    lines: @lines.map(line => line.turned()),
+    arcs: @arcs.map(arc => arc.turned()),
+  }
+}
+
+fn Area.turned(self) -> Area {
+  Area { setting: @setting, outline: turned_outline(@outline), holes: @holes.map(turned_outline) }
+}
+
+fn turned_outline(outline: Outline) -> Outline { outline.map(corner => corner.turned()) }
+
 internal fn Area.shape(self) -> Shape { Shape { outline: @outline, holes: @holes } }
 
 internal fn Drawing.check_settings(self, material: Material) {

@@ -51,6 +51,9 @@ pub fn Point.vector(self) -> Vector { vec2(F64(@x), F64(@y)) }
 
 pub fn Point.bounds(self) -> Bounds { Bounds { left: @x, bottom: @y, right: @x, top: @y } }
 
+// Each `turned` is a quarter turn about (0, 0), from the x axis toward the y axis.
+pub fn Point.turned(self) -> Point { Point { x: -@y, y: @x } }
+
 // These measure a line in whole microns, so they don't depend on where it is on the page.
 pub fn Line.run(self) -> Int { @to.x.units - @from.x.units }
 
@@ -68,6 +71,8 @@ pub fn Line.length(self) -> F64 { F64(@squared_length()).sqrt() / 1000.0 }
 
 pub fn Line.bounds(self) -> Bounds { @from.bounds().union(@to.bounds()) }
 
+pub fn Line.turned(self) -> Line { Line { from: @from.turned(), to: @to.turned() } }
+
 // Returns the unit vector that points at this angle.
 pub fn direction(angle: Degrees) -> Vector {
   radians = F64(angle).to_radians()
@@ -75,6 +80,14 @@ pub fn direction(angle: Degrees) -> Vector {
 }
 
 pub fn Arc.length(self) -> F64 { F64(@radius) * F64(@sweep).abs().to_radians() }
+
+pub fn Arc.turned(self) -> Arc {
+  claim (result.start.units - @start.units).floor_mod(Degrees(360).units) == Degrees(90).units
+
+  // An Angle can't be over 360.
+  start = if @start <= 270 { @start + 90 } else { @start - 270 }
+  Arc { ..self, center: @center.turned(), start }
+}
 
 pub fn total_length(lines: [Line], arcs: [Arc]) -> F64 {
   lines.sum(line => line.length()) + arcs.sum(arc => arc.length())

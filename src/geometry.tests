@@ -29,6 +29,18 @@ test "an arc's bounds match those of many points on it" (start: Angle, sweep: An
   for (side, sampled) in sides { expect (F64(side) - sampled).abs() < 0.001 }
 }
 
+test "each point along a turned arc has gone from (x, y) to (-y, x)" (arc: Arc) {
+  drawn = Arc { ..arc, start: each(arc.start, -360, 270, 270.001, 360) }
+  share = each(0.0, 0.3, 1.0)
+  (before, after) = (point_along(drawn, share), point_along(drawn.turned(), share))
+  expect (after - vec2(-before.y, before.x)).length() < 1e-6
+}
+
+fn point_along(arc: Arc, share: F64) -> Vector {
+  radians = (F64(arc.start) + F64(arc.sweep) * share).to_radians()
+  arc.center.vector() + vec2(radians.cos(), radians.sin()).scale(F64(arc.radius))
+}
+
 test "bounds fit a room of exactly their size, wherever they are" {
   bounds = Line { from: Point(-100, 900), to: Point(500, 500) }.bounds()
   expect bounds.fits(Dimensions { width: 600, height: 400 })
