@@ -3,7 +3,7 @@ part proofs/drawings
 
 import json { Json }
 import ./engraving
-import ./geometry { Arc, Bounds, Line, Outline, Point, Shape, bounds_around, holds }
+import ./geometry { Arc, Bounds, Dimensions, Line, Outline, Point, Shape, bounds_around, holds }
 import ./makerspace { Material }
 import ./refusals { Refusal }
 
@@ -52,6 +52,11 @@ internal fn Drawing.bounds_with_holes(self) -> Bounds? {
   holes = @engrave.flat_map(area => area.holes)
   corners = holes.flat_map(hole => hole.map(point => point.bounds()))
   solid.union(bounds_around(corners) else solid)
+}
+
+// Whether there's anything in the drawing, and it all fits the bed as it lies.
+internal fn Drawing.fits(self, bed: Dimensions) -> Bool {
+  @bounds_with_holes() is some(outer) and outer.fits(bed)
 }
 
 // Gives everything a quarter turn, so that (x, y) goes to (-y, x).

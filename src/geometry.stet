@@ -140,6 +140,11 @@ pub fn Bounds.union(self, other: Bounds) -> Bounds {
   }
 }
 
+// Returns where this was before a quarter turn.
+pub fn Bounds.turned_back(self) -> Bounds {
+  Bounds { left: @bottom, bottom: -@right, right: @top, top: -@left }
+}
+
 pub fn Bounds.fits(self, room: Dimensions) -> Bool {
   @width() <= room.width and @height() <= room.height
 }

@@ -3,7 +3,7 @@ import json { Json }
 import ./batches
 import ./billing { Allowance, Cost, Minutes, Usage }
 import ./drawings { Drawing }
-import ./geometry { Bounds }
+import ./geometry { Bounds, Dimensions }
 import ./makerspace { Space }
 import ./refusals { Refusal }
 import ./sheet { Piece }
@@ -11,6 +11,7 @@ import ./timing { CutLengths, Engraved, Times }
 
 pub data Quote is Json {
   material: Text,
+  turned: Bool = false,  // whether the job was given a quarter turn to fit the bed
   sheet_used: Piece,
   cut_length: CutLengths,
   engraved: Engraved,
@@ -29,31 +30,38 @@ pub fn quote(space: Space, drawing: Drawing, material: Str, free_minutes: Allowa
     fails :unapproved_material(_)
   }
 
-  // No two parts of a quoted drawing are further apart than the bed allows.
   claim if succeeds {
-    every a: Bounds, b: Bounds {
-      if drawing.has_part_or_hole(a) and drawing.has_part_or_hole(b) {
-        a.right - b.left <= space.bed.width and a.top - b.bottom <= space.bed.height
-      }
-    }
+    has_no_parts_too_far_apart(drawing, space.bed)
+      or has_no_parts_too_far_apart(drawing.turned(), space.bed)
   }
 
-  claim if fails :larger_than_bed(_, _) {
-    drawing.bounds_with_holes() is some(outer)
-      and (outer.right - outer.left > space.bed.width
-        or outer.top - outer.bottom > space.bed.height)
+  claim if succeeds { result.turned == needs_turn(space, drawing, material) }
+  claim if succeeds and result.turned { is_within(drawing.turned(), space.bed) }
+
+  // Both refusals for size give the width and height as they were drawn.
+  claim if fails :larger_than_bed(shown, _) {
+    drawing.bounds_with_holes() == shown
+      and not is_within(drawing, space.bed)
+      and not is_within(drawing.turned(), space.bed)
   }
 
-  claim if fails :larger_than_sheet(_, _) {
+  claim if fails :larger_than_sheet(shown, _) {
     work_in(space, drawing, material).bounds() is some(outer)
       and not sheet.fits_either_way(outer, space.materials[material].sheet)
+      and if needs_turn(space, drawing, material) {
+        shown.width() == outer.height() and shown.height() == outer.width()
+      } else {
+        shown == outer
+      }
   }
 
   claim if fails refusal and refusal is :unknown_cut_setting(_) | :unknown_engrave_setting(_) {
     drawing.has_unknown_setting(refusal, space.materials[material])
   }
 
-  claim if fails :nothing_to_do { not drawing.burns(space.materials[material]) }
+  claim if fails :nothing_to_do {
+    not as_laid(space, drawing, material).burns(space.materials[material])
+  }
 
   claim if fails :too_long {
     work = work_in(space, drawing, material)
@@ -104,14 +112,23 @@ pub fn quote(space: Space, drawing: Drawing, material: Str, free_minutes: Allowa
 
   stock = space.materials.get(material) else fail Refusal.unapproved_material(material)
   drawn = drawing.bounds_with_holes() else fail Refusal.nothing_to_do
-  if not drawn.fits(space.bed) { fail Refusal.larger_than_bed(drawn, space.bed) }
+  if not drawn.fits(space.bed) and not drawing.turned().fits(space.bed) {
+    fail Refusal.larger_than_bed(drawn, space.bed)
+  }
+
   drawing.check_settings(stock)
 
-  // From here on, only what burns counts.
-  work = drawing.without_blanks(stock).without_repeats()
+  // From here on, only what burns counts. A stray dot mustn't change the price by turning a job.
+  burning = drawing.without_blanks(stock)
+  turned = not drawn.fits(space.bed) and not burning.fits(space.bed)
+
+  // Rows cross a turned area the other way, so it may not have the same blanks.
+  work = (if turned { drawing.turned().without_blanks(stock) } else { burning }).without_repeats()
   bounds = work.bounds() else fail Refusal.nothing_to_do
-  portion = sheet.portion(bounds, stock, space.sheet_margin)
-    else fail Refusal.larger_than_sheet(bounds, stock.sheet)
+  portion = sheet.portion(bounds, stock, space.sheet_margin) else fail Refusal.larger_than_sheet(
+    if turned { bounds.turned_back() } else { bounds },
+    stock.sheet,
+  )
 
   timing.Estimate { seconds, cut_length, engraved } = timing.estimate(space, stock, work, bounds)
   usage = Usage {
@@ -121,7 +138,16 @@ pub fn quote(space: Space, drawing: Drawing, material: Str, free_minutes: Allowa
   }
 
   billing.Bill { minutes, cost } = billing.bill(space, usage, free_minutes)
-  Quote { material, sheet_used: portion.piece, cut_length, engraved, seconds, minutes, cost }
+  Quote {
+    material,
+    turned,
+    sheet_used: portion.piece,
+    cut_length,
+    engraved,
+    seconds,
+    minutes,
+    cost,
+  }
 }
 
 // If a job is quoted both with and without something that burns nothing, the quotes are the same.
@@ -160,18 +186,44 @@ pub proof fn order_and_repeats_change_no_figure(
 
 spec fn can_be_done(space: Space, drawing: Drawing, material: Str) -> Bool {
   space.materials.get(material) is some(stock)
-    and drawing.bounds_with_holes() is some(outer)
-    and outer.right - outer.left <= space.bed.width
-    and outer.top - outer.bottom <= space.bed.height
+    and (is_within(drawing, space.bed) or is_within(drawing.turned(), space.bed))
     and drawing.has_known_settings(stock)
-    and drawing.burns(stock)
+    and as_laid(space, drawing, material).burns(stock)
     and work_in(space, drawing, material).bounds() is some(burned)
     and sheet.fits_either_way(burned, stock.sheet)
 }
 
-// The part of the drawing that burns.
+spec fn is_within(drawing: Drawing, bed: Dimensions) -> Bool {
+  drawing.bounds_with_holes() is some(outer)
+    and outer.right - outer.left <= bed.width
+    and outer.top - outer.bottom <= bed.height
+}
+
+spec fn has_no_parts_too_far_apart(drawing: Drawing, bed: Dimensions) -> Bool {
+  every a: Bounds, b: Bounds {
+    if drawing.has_part_or_hole(a) and drawing.has_part_or_hole(b) {
+      a.right - b.left <= bed.width and a.top - b.bottom <= bed.height
+    }
+  }
+}
+
+spec fn needs_turn(space: Space, drawing: Drawing, material: Str) -> Bool {
+  require space.materials.has(material)
+
+  not is_within(drawing, space.bed)
+    and not is_within(drawing.without_blanks(space.materials[material]), space.bed)
+}
+
+// The drawing as it lies on the bed.
+spec fn as_laid(space: Space, drawing: Drawing, material: Str) -> Drawing {
+  require space.materials.has(material)
+
+  if needs_turn(space, drawing, material) { drawing.turned() } else { drawing }
+}
+
+// The part of the drawing that burns, as it lies on the bed.
 spec fn work_in(space: Space, drawing: Drawing, material: Str) -> Drawing {
   require space.materials.has(material)
 
-  drawing.without_blanks(space.materials[material]).without_repeats()
+  as_laid(space, drawing, material).without_blanks(space.materials[material]).without_repeats()
 }

@@ -24,6 +24,7 @@ fn in_demo(drawing: Drawing, material: Str = "plywood-3mm") -> Quote {
 test "a rectangle's quote is as worked out by hand" {
   expect quote(sample_space(), cuts(rectangle(0, 0, 490, 190)), "plywood", 1) == Quote {
     material: "plywood",
+    turned: false,
     sheet_used: Piece { width: 500, height: 200 },
     cut_length: CutLengths { drawn: 1360, charged: 1360 },
     engraved: Engraved { patches: 0, rows: 0 },
@@ -46,10 +47,10 @@ test "a material that isn't in the table gets no quote" {
 }
 
 test "a drawing that's larger than the bed gets no quote" {
-  far_area = Area { setting: "fill", outline: [Point(0, 390), Point(9, 390), Point(0, 400.001)] }
+  far_area = Area { setting: "fill", outline: [Point(0, 390), Point(9, 390), Point(0, 600.001)] }
   drawing = each(
     cuts([line(0, 0, 600.001, 0)]),
-    cuts([line(0, 0, 0, 500)]),
+    cuts([line(0, 0, 0, 600.001)]),
     cuts([line(-300, 0, -299, 0), line(300, 0, 301, 0)]),
     cuts([], [Arc { center: Point(0, 0), radius: 200.001 }]),
     Drawing { ..cuts([line(0, 0, 1, 0)]), engrave: [far_area] },

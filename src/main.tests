@@ -114,3 +114,19 @@ test "with nothing engraved, the receipt has no line for it, and the JSON has ze
       .contains(`"engraved":{"patches":0,"rows":0}`)
   })
 }
+
+test "the receipt and the JSON say when a job is turned" with scenarios {
+  slit = `{"cut": [{"setting": "through", "lines": [{"from": [0, 0], "to": END}]}]}`
+  with_demo(() => {
+    write_file("upright", slit.replace("END", "[0, 500]"))
+    write_file("level", slit.replace("END", "[-500, 0]"))
+    level = run_command("space level plywood-3mm").stdout
+    expect level.starts_with("Material: plywood-3mm\nCuts:")
+    expect run_command("space upright plywood-3mm") == CommandResult {
+      stdout: level.replace("\nCuts:", "\nTurned a quarter turn to fit the bed\nCuts:"),
+    }
+
+    expect run_command("space upright plywood-3mm --json").stdout.contains(`"turned":true`)
+    expect run_command("space level plywood-3mm --json").stdout.contains(`"turned":false`)
+  })
+}

@@ -6,7 +6,8 @@ import ./laser { Quote }
 import ./timing { Engraved }
 
 pub fn text(quote: Quote) -> Text {
-  Quote { material, sheet_used, cut_length, engraved, seconds, minutes, cost } = quote
+  Quote { material, turned, sheet_used, cut_length, engraved, seconds, minutes, cost } = quote
+  turned_line = if turned { "Turned a quarter turn to fit the bed\n" } else { "" }
   times: List<List<Text>> = [
     ["Cutting", "{seconds.cutting} s"],
     ["Cornering", "{seconds.cornering} s"],
@@ -24,7 +25,7 @@ pub fn text(quote: Quote) -> Text {
 
   """
     Material: {printf.replace_control_chars(material)}
-    Cuts: {cut_length.drawn} mm drawn, {cut_length.charged} mm without duplicates
+    {turned_line}Cuts: {cut_length.drawn} mm drawn, {cut_length.charged} mm without duplicates
     {engraved_line(engraved)}
     {unicode.format_table(times, [:left, :right])}
     {unicode.format_table(costs, [:left, :right])}

@@ -34,3 +34,9 @@ test "another program can give an area a hole, and read what's engraved" {
   expect quote.engraved == laser.Engraved { patches: 1, rows: 600 }
   expect quote.seconds.full_power == 11.25
 }
+
+test "another program can tell that a job was turned" {
+  lines = [Line { from: Point(0, 0), to: Point(0, 500) }]
+  upright = Drawing { cut: [CutLayer { setting: "through", lines }] }
+  expect laser.quote(json.decode<Space>(demo_space), upright, "plywood-3mm").turned
+}

@@ -1,0 +1,149 @@
+// Whole quotes for jobs that only fit the bed sideways, in the demo's space.
+import json
+import ./billing { Cost }
+import ./drawings { Area, CutLayer, Drawing }
+import ./geometry { Arc, Bounds, Line, Mm, Point }
+import ./laser { Quote }
+import ./makerspace { Space }
+import ./samples { box, filled, line, rectangle }
+import ./sheet { Piece }
+import ./timing { Engraved }
+
+const demo_space: Str = embed "../demo/space.json"
+
+fn quoted(drawing: Drawing, material: Str = "plywood-3mm") -> Quote {
+  space = json.try_decode<Space>(demo_space) else panic("the demo's space is valid")
+  laser.quote(space, drawing, material)
+}
+
+fn refusal_of(drawing: Drawing, material: Str = "plywood-3mm") -> Text? {
+  _ = quoted(drawing, material) catch refusal { return "{refusal}" }
+  none
+}
+
+fn cuts(lines: [Line], arcs: [Arc] = []) -> Drawing {
+  Drawing { cut: [CutLayer { setting: "through", lines, arcs }] }
+}
+
+fn panel(width: Mm, height: Mm) -> Drawing { cuts(rectangle(0, 0, width, height)) }
+
+test "an upright panel is turned, and has the figures of a level one" {
+  found = quoted(panel(300, 500))
+  expect found.turned
+  expect found.cut_length.charged == 1600
+  expect found.seconds.total == 106.687
+  expect found.sheet_used == Piece { width: 510, height: 310 }
+  expect found.cost == Cost { machine_time: 1, sheet: 5.27, tube_wear: 0.08, total: 6.35 }
+  expect quoted(panel(500, 300)) == Quote { ..found, turned: false }
+}
+
+test "exactly the bed's size fits, either way round" {
+  found = quoted(panel(400, 600))
+  expect found.turned
+  expect found.cost == Cost { machine_time: 1.5, sheet: 8, tube_wear: 0.09, total: 9.59 }
+  expect quoted(panel(600, 400)) == Quote { ..found, turned: false }
+}
+
+test "a drawing that fits neither way is refused, with its size as drawn" {
+  (drawing, size) = each(
+    (panel(400.001, 600), "400.001 x 600"),
+    (panel(400, 600.001), "400 x 600.001"),
+    (panel(450, 450), "450 x 450"),
+  )
+
+  expect refusal_of(drawing) == "the drawing is {size} mm, but the bed is 600 x 400 mm"
+}
+
+test "a turned job that's larger than the sheet is refused, with its size as drawn" {
+  expect refusal_of(panel(350, 500), "acrylic-6mm")
+    == "the drawing is 350 x 500 mm, but the sheet is 600 x 300 mm"
+
+  with_dot = cuts(rectangle(10, 20, 360, 520) + [line(0, 0, 0, 0)])
+  expect quoted(with_dot, "acrylic-6mm") fails :larger_than_sheet(
+    Bounds { left: 10, bottom: 20, right: 360, top: 520 },
+    _,
+  )
+}
+
+test "a job that fits as drawn isn't turned, even if that would be cheaper" {
+  upright = quoted(Drawing { engrave: [filled(box(10, 400, 0, 0))] })
+  expect not upright.turned
+  expect upright.engraved == Engraved { patches: 1, rows: 4000 }
+  expect (upright.seconds.engraving, upright.cost.total) == (933.333, 8.3)
+
+  taller = quoted(Drawing { engrave: [filled(box(10, 400.001, 0, 0))] })
+  expect taller.turned
+  expect taller.engraved == Engraved { patches: 1, rows: 100 }
+  expect (taller.seconds.engraving, taller.cost.total) == (153.334, 1.81)
+}
+
+test "a column of letters is swept as one line, holes and all" {
+  letters = List.filled_by(20, n => {
+    filled(box(30, 20, 0, Mm(25 * n)), [box(20, 10, 5, Mm(25 * n + 5))])
+  })
+
+  found = quoted(Drawing { engrave: letters })
+  expect found.turned
+  expect found.engraved == Engraved { patches: 1, rows: 300 }
+  expect (found.seconds.engraving, found.seconds.travel) == (555, 1.753)
+  expect found.seconds.full_power == 66.667
+  expect found.sheet_used == Piece { width: 505, height: 40 }
+  expect found.cost == Cost { machine_time: 5, sheet: 0.68, tube_wear: 0.06, total: 5.74 }
+}
+
+test "the turn is from the x axis toward the y axis" {
+  corners = [Point(0, 0), Point(0, 490), Point(200, 490)]
+  found = quoted(Drawing { engrave: corners.map(at => filled(box(10, 10, at.x, at.y))) })
+  expect found.turned
+  expect found.engraved == Engraved { patches: 3, rows: 300 }
+  expect found.seconds.travel == 4.384
+}
+
+test "a turned half disc is still one path" {
+  arc = Arc { center: Point(0, 0), radius: 250, start: 270, sweep: 60 }
+  found = quoted(cuts([line(0, -250, 0, 250)], [arc, Arc { ..arc, start: 330, sweep: 120 }]))
+  expect found.turned
+  expect found.cut_length.charged == 1285.398
+  expect (found.seconds.travel, found.seconds.total) == (0, 85.703)
+  expect found.sheet_used == Piece { width: 510, height: 260 }
+  expect found.cost == Cost { machine_time: 1, sheet: 4.42, tube_wear: 0.06, total: 5.48 }
+}
+
+test "a job is turned if a line, a far area or a hole makes it too tall" {
+  far_area = filled([Point(0, 390), Point(9, 390), Point(0, 400.001)])
+  drawing = each(
+    cuts([line(0, 0, 0, 500)]),
+    Drawing { ..cuts([line(0, 0, 1, 0)]), engrave: [far_area] },
+    Drawing { engrave: [filled(box(50, 50, 0, 0), [box(10, 500, 0, 0)])] },
+  )
+
+  expect quoted(drawing).turned
+}
+
+test "on an upright bed, it's a wide job that's turned" {
+  var space = json.decode<Space>(demo_space)
+  swap(edit space.bed.width, edit space.bed.height)
+  expect laser.quote(space, panel(500, 300), "plywood-3mm").turned
+  expect not laser.quote(space, panel(300, 500), "plywood-3mm").turned
+}
+
+test "a mark that burns nothing doesn't turn a job" {
+  strip = filled(box(10, 400, 0, 0))
+  far = box(10, 10, 0, 490)
+  var marked = each(
+    cuts([line(0, 500, 0, 500)]),
+    cuts([], [Arc { center: Point(0, 500), radius: 5, sweep: 0 }]),
+    Drawing { engrave: [filled([Point(0, 0), Point(1, 250), Point(2, 500)])] },
+    Drawing { engrave: [filled(far, [far])] },
+  )
+
+  marked.engrave.push(strip)
+  expect quoted(marked) == quoted(Drawing { engrave: [strip] })
+}
+
+test "a quote that was saved with no `turned` is read as not turned" {
+  found = quoted(panel(500, 300))
+  saved = json.encode(found)
+  expect saved.contains(`"turned":false,`)
+  expect json.decode<Quote>(saved.replace(`"turned":false,`, "")) == found
+}
