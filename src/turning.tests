@@ -2,10 +2,10 @@
 import json
 import ./billing { Cost }
 import ./drawings { Area, CutLayer, Drawing }
-import ./geometry { Arc, Bounds, Line, Mm, Point }
+import ./geometry { Angle, Arc, Bounds, Degrees, Line, Mm, Outline, Point }
 import ./laser { Quote }
 import ./makerspace { Space }
-import ./samples { box, filled, line, rectangle }
+import ./samples { Cell, GridLine, box, filled, line, moved_point, rectangle }
 import ./sheet { Piece }
 import ./timing { Engraved }
 
@@ -139,6 +139,77 @@ test "a mark that burns nothing doesn't turn a job" {
 
   marked.engrave.push(strip)
   expect quoted(marked) == quoted(Drawing { engrave: [strip] })
+}
+
+test "a mark that burns nothing changes no figure of a turned job, but has to fit the bed" {
+  sides = rectangle(0, 0, 300, 500)
+  expect quoted(cuts(sides + [line(400, -100, 400, -100)])) == quoted(cuts(sides))
+  expect refusal_of(cuts(sides + [line(450, 0, 450, 0)]))
+    == "the drawing is 450 x 500 mm, but the bed is 600 x 400 mm"
+}
+
+// Its only row passes through the point where its two halves meet, until it's turned.
+fn level_hourglass(y: Mm) -> Area {
+  filled([Point(0, y), Point(9, y), Point(0, y + 0.1), Point(9, y + 0.1)])
+}
+
+test "a sliver is charged if it burns as the job lies on the bed" {
+  tall = panel(300, 500)
+  expect quoted(Drawing { ..tall, engrave: [level_hourglass(0)] }).engraved
+    == Engraved { patches: 1, rows: 90 }
+
+  upright_hourglass = filled([Point(0, 0), Point(0, 9), Point(0.1, 0), Point(0.1, 9)])
+  expect quoted(Drawing { ..tall, engrave: [upright_hourglass] }) == quoted(tall)
+
+  small = panel(50, 50)
+  expect quoted(Drawing { ..small, engrave: [level_hourglass(500)] }) == quoted(small)
+}
+
+test "a tall drawing that burns only once it's turned is quoted" {
+  found = quoted(Drawing { engrave: [level_hourglass(0), level_hourglass(500)] })
+  expect found.turned
+  expect found.engraved == Engraved { patches: 2, rows: 180 }
+  expect quoted(cuts([line(0, 0, 0, 0), line(0, 500, 0, 500)])) fails :nothing_to_do
+}
+
+type Corners = [(Cell, Cell); 4]
+
+data Sketch {
+  lines: List<GridLine>,
+  arcs: List<(Cell, Cell, Angle, Angle)>,
+  areas: List<(Corners, Corners)>,
+}
+
+// A line of 500 mm makes it too tall for the bed. Each point is put through `place`.
+fn Sketch.drawn(self, place: fn(Point) -> Point, added_angle: Degrees = 0) -> Drawing {
+  lines = [line(0, -250, 0, 250)] + @lines.map(each => each.scaled(50))
+  arcs = @arcs.map(((x, y, start, sweep)) => Arc {
+    center: place(Point(Mm(50 * x), Mm(50 * y))),
+    radius: 50.001,
+    start: Degrees.units((start + added_angle).units.floor_mod(360_000)),
+    sweep,
+  })
+
+  Drawing {
+    ..cuts(lines.map(cut => Line { from: place(cut.from), to: place(cut.to) }), arcs),
+    engrave: @areas.map(((outline, hole)) => filled(placed(outline, place), [placed(hole, place)])),
+  }
+}
+
+fn placed(corners: Corners, place: fn(Point) -> Point) -> Outline {
+  corners[..].map(((x, y)) => place(Point(Mm(0.175) * x, Mm(70 * y))))
+}
+
+test "a turned job has the figures of one that's turned by hand" (sketch: Sketch) {
+  by_hand = quoted(sketch.drawn(point => Point(-point.y, point.x), added_angle: 90))
+  expect not by_hand.turned
+  expect quoted(sketch.drawn(point => point)) == Quote { ..by_hand, turned: true }
+}
+
+test "moving a turned job on the page changes no figure" (sketch: Sketch, x: i16, y: i16) {
+  offset = Point(Mm.units(30_001 * Int(x)), Mm.units(30_001 * Int(y)))
+  expect quoted(sketch.drawn(point => moved_point(point, offset)))
+    == quoted(sketch.drawn(point => point))
 }
 
 test "a quote that was saved with no `turned` is read as not turned" {
