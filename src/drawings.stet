@@ -103,6 +103,10 @@ internal fn Drawing.without_blanks(self, material: Material) -> Drawing {
     result.has_arc(setting, arc) == (@has_arc(setting, arc) and arc.sweep != 0)
   }
 
+  claim every part: Bounds {
+    if result.has_part_or_hole(part) { @has_part_or_hole(part) }
+  }
+
   claim result.engrave == @engrave.filter(area => area.burns(material))
   claim result.has_anything() == @burns(material)
 
@@ -118,6 +122,7 @@ internal fn Drawing.without_blanks(self, material: Material) -> Drawing {
 // the result can depend on their order, or on how often an area was drawn.
 internal fn Drawing.without_repeats(take self) -> Drawing {
   claim result.has_same_marks_as(self) and are_in_order(result.engrave)
+  claim result.has_anything() == @has_anything()
 
   Drawing { cut: @cut, engrave: each_once(@engrave.map(area => area.with_sorted_holes())) }
 }

@@ -35,7 +35,18 @@ pub fn quote(space: Space, drawing: Drawing, material: Str, free_minutes: Allowa
       or has_no_parts_too_far_apart(drawing.turned(), space.bed)
   }
 
+  // Whatever its blanks, the job fits the bed the way that it's priced.
+  claim if succeeds {
+    job = as_laid(space, drawing, material).without_blanks(space.materials[material])
+    has_no_parts_too_far_apart(job, space.bed)
+  }
+
   claim if succeeds { result.turned == needs_turn(space, drawing, material) }
+  claim if succeeds {
+    job = drawing.without_blanks(space.materials[material])
+    if job.fits(space.bed) returns fits_as_drawn { result.turned != fits_as_drawn }
+  }
+
   claim if succeeds and result.turned { is_within(drawing.turned(), space.bed) }
 
   // Both refusals for size give the width and height as they were drawn.
@@ -120,6 +131,7 @@ pub fn quote(space: Space, drawing: Drawing, material: Str, free_minutes: Allowa
 
   // From here on, only what burns counts. A stray dot mustn't change the price by turning a job.
   burning = drawing.without_blanks(stock)
+  prove if burning.bounds_with_holes() is some(inner) { geometry.holds(drawn, inner) }
   turned = not drawn.fits(space.bed) and not burning.fits(space.bed)
 
   // Rows cross a turned area the other way, so it may not have the same blanks.
@@ -150,7 +162,23 @@ pub fn quote(space: Space, drawing: Drawing, material: Str, free_minutes: Allowa
   }
 }
 
-// If a job is quoted both with and without something that burns nothing, the quotes are the same.
+// A turned job has the figures that its member would get by turning the drawing.
+pub proof fn turning_by_hand_changes_no_figure(
+  space: Space,
+  drawing: Drawing,
+  material: Str,
+  free_minutes: Allowance,
+) {
+  claim if quote(space, drawing, material, free_minutes) returns a and a.turned {
+    can_be_done(space, drawing.turned(), material)
+      and if quote(space, drawing.turned(), material, free_minutes) returns b {
+        b == Quote { ..a, turned: false }
+      }
+  }
+}
+
+// If a job is quoted both with and without something that burns nothing as drawn, the quotes are
+// the same. But in a turned job, what matters of an area is whether it burns after the turn.
 pub proof fn blank_changes_no_figure(
   space: Space,
   marked: Drawing,
@@ -161,10 +189,34 @@ pub proof fn blank_changes_no_figure(
   require space.materials.has(material), marked.adds_blank_to(clean, space.materials[material])
 
   claim if quote(space, marked, material, free_minutes) returns a {
-    if quote(space, clean, material, free_minutes) returns b { a == b }
+    if quote(space, clean, material, free_minutes) returns b {
+      a == b or (a.turned and b.turned and marked.engrave != clean.engrave)
+    }
   }
 
-  drawings.blank_is_left_out(marked, clean, space.materials[material])
+  stock = space.materials[material]
+  drawings.blank_is_left_out(marked, clean, stock)
+  if marked.engrave == clean.engrave {
+    drawings.turned_dot_is_blank(marked, clean, stock)
+    drawings.blank_is_left_out(marked.turned(), clean.turned(), stock)
+  }
+}
+
+pub proof fn turned_blank_changes_no_figure(
+  space: Space,
+  marked: Drawing,
+  clean: Drawing,
+  material: Str,
+  free_minutes: Allowance,
+) {
+  require space.materials.has(material)
+  require marked.turned().adds_blank_to(clean.turned(), space.materials[material])
+
+  claim if quote(space, marked, material, free_minutes) returns a and a.turned {
+    if quote(space, clean, material, free_minutes) returns b and b.turned { a == b }
+  }
+
+  drawings.blank_is_left_out(marked.turned(), clean.turned(), space.materials[material])
 }
 
 // Reordering areas or their holes, or drawing an area again, leaves the quote as it was.
@@ -181,7 +233,16 @@ pub proof fn order_and_repeats_change_no_figure(
     if quote(space, redrawn, material, free_minutes) returns b { a == b }
   }
 
-  drawings.same_marks_are_same_work(drawing, redrawn, space.materials[material])
+  stock = space.materials[material]
+  drawings.same_marks_are_same_work(drawing, redrawn, stock)
+  if drawing.without_blanks(stock) returns first {
+    if redrawn.without_blanks(stock) returns second {
+      drawings.same_marks_have_same_bounds(first, second)
+    }
+  }
+
+  drawings.same_marks_turn_alike(drawing, redrawn)
+  drawings.same_marks_are_same_work(drawing.turned(), redrawn.turned(), stock)
 }
 
 spec fn can_be_done(space: Space, drawing: Drawing, material: Str) -> Bool {

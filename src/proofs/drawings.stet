@@ -1,4 +1,5 @@
-// Why blanks, repeated areas and the order of areas make no difference to the work that's priced.
+// Why blanks, repeated areas and the order of areas make no difference to the work that's priced,
+// or to whether it's turned.
 part of drawings
 
 pub proof fn blank_is_left_out(marked: Drawing, clean: Drawing, material: Material) {
@@ -49,7 +50,7 @@ pub proof fn same_marks_are_same_work(a: Drawing, b: Drawing, material: Material
 
   claim if a.without_blanks(material) returns first {
     if b.without_blanks(material) returns second {
-      first.without_repeats() == second.without_repeats()
+      first.without_repeats() == second.without_repeats() and first.has_same_marks_as(second)
     }
   }
 
@@ -165,4 +166,43 @@ proof fn rising_lists_agree(a: [Area], b: [Area]) {
     prove a[a.size - 1] == b[b.size - 1]
     rising_lists_agree(a[..a.size - 1], b[..b.size - 1])
   }
+}
+
+pub proof fn turned_dot_is_blank(marked: Drawing, clean: Drawing, material: Material) {
+  require marked.adds_blank_to(clean, material), marked.engrave == clean.engrave
+
+  claim marked.turned().adds_blank_to(clean.turned(), material)
+}
+
+pub proof fn same_marks_turn_alike(a: Drawing, b: Drawing) {
+  require a.has_same_marks_as(b)
+
+  claim a.turned().has_same_marks_as(b.turned())
+
+  same_areas_turn_alike(a, b)
+  same_areas_turn_alike(b, a)
+}
+
+proof fn same_areas_turn_alike(drawing: Drawing, other: Drawing) {
+  require has_each_area(drawing.engrave, other.engrave)
+
+  claim has_each_area(drawing.turned().engrave, other.turned().engrave)
+
+  prove every a in other.engrave {
+    every b in drawing.engrave {
+      if is_same_area(a, b) { is_same_area(a.turned(), b.turned()) }
+    }
+  } by {
+    permutation_map(a.holes, b.holes, turned_outline)
+  }
+}
+
+pub proof fn same_marks_have_same_bounds(a: Drawing, b: Drawing) {
+  require a.has_same_marks_as(b)
+
+  claim if a.bounds_with_holes() returns first {
+    if b.bounds_with_holes() returns second { first == second }
+  }
+
+  prove every part: Bounds { a.has_part_or_hole(part) == b.has_part_or_hole(part) }
 }
