@@ -89,14 +89,7 @@ proof fn repeats_are_left_out(a: Drawing, b: Drawing) {
   claim a.without_repeats() == b.without_repeats()
 
   (first, second) = (a.without_repeats().engrave, b.without_repeats().engrave)
-  has_each_in_turn(second, b.engrave, a.engrave)
   there_is_one_order(first, second)
-}
-
-proof fn has_each_in_turn(a: [Area], b: [Area], c: [Area]) {
-  require has_each_area(a, b), has_each_area(b, c)
-
-  claim has_each_area(a, c)
 }
 
 spec fn are_in_order(areas: [Area]) -> Bool {
@@ -180,7 +173,7 @@ pub proof fn same_marks_turn_alike(a: Drawing, b: Drawing) {
   claim a.turned().has_same_marks_as(b.turned())
 
   same_areas_turn_alike(a, b)
-  same_areas_turn_alike(b, a)
+  same_areas_turn_alike(b, a)  // Each drawing has to have the other's areas.
 }
 
 proof fn same_areas_turn_alike(drawing: Drawing, other: Drawing) {
