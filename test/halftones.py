@@ -58,6 +58,10 @@ dots = [box(0.5, 0.5, x, y) for x, y in grid]
 lines = [area(dot) for dot in dots]
 check("lines of dots", lines, patches=250, rows=1250, engraving=1914.583, full_power=208.333)
 
+# This is 499.5 mm tall. Once it's turned, each of its 200 columns is a line of five rows.
+upright = [area(box(0.5, 0.5, x, y)) for x in range(200) for y in range(500)]
+check("dots that are turned", upright, patches=200, rows=1000, engraving=1865, full_power=208.333)
+
 joined = [area(box(0.5, 1, x, y)) for x, y in grid]
 check("dots that touch", joined, patches=1, rows=2500, engraving=3829.167, full_power=416.667)
 
