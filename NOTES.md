@@ -6,6 +6,9 @@
   against rule 11. So it's quoted as it would be without the dot, and isn't turned.
 - Should a hole that sticks out of its outline turn a job? It does, since holes have to fit the bed.
   Rule 11 is taken to mean lines, arcs and areas, and not holes.
+- Should a sliver that burns only one way round turn a job? It does if it burns as drawn, even if
+  the rows then miss it, since the job couldn't be run as drawn. If it burns nothing as drawn, it's
+  treated like the dot.
 
 ## Rules that must always hold
 1. Where my straight cuts overlap with the same settings, I pay for that stretch only once, and
@@ -52,8 +55,8 @@
 - A turned job's rows still run across the bed's width. So a sliver that the rows would miss as
   drawn may burn once it's turned, or the reverse. It's charged if it burns as the job lies.
 - A refusal for the bed or the sheet gives the width and height as drawn, even for a turned job.
-- An arc's reach is rounded to a micron as it lies on the bed. Exactly half a micron may round either
-  way, and not always the same way after a turn.
+- An arc's reach is rounded to a micron as it lies on the bed. Exactly half a micron may round
+  either way, and not always the same way after a turn.
 - The sheet may lie either way, even if it overhangs. A job that fits neither way is refused.
 - The sheet used is one upright rectangle around what burns, with the space's margin on each side as
   far as the sheet reaches. Scraps inside it count as used.
