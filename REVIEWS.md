@@ -82,3 +82,69 @@ because they can change what a member pays.
 - Large drawings. A spiral or dashes of 500,000 lines took about 2 s, 36,000 lines through one point
   5 s, and 100,000 lines scribbled in a 7 mm square 7 s. The slowest was 100,000 flat outlines
   390 mm tall, at 12 s.
+
+## 2027-01-08, a second review, of ebc108b
+This looked where the first didn't, and found one more bug. The code hasn't changed since, so bugs 1
+and 2 weren't tried again. The figures are from the built command, with demo/space.json, plywood-3mm
+and no free minutes. Cuts are "through" unless they're scored, and areas are "fill".
+
+### Bug 3: a fine curve that crosses itself is charged as shorter, but slower and dearer
+This is a spirograph rosette 96 mm across. It's one closed curve, scored once, with no line
+repeated. Its lines are 0.11 to 0.18 mm long. Save what this Python prints as drawing.json, and run
+`tmp/main demo/space.json drawing.json plywood-3mm`.
+
+```python
+import json, math
+n = 90000
+def point(i):
+    t = math.tau * i / n
+    r = 40 + 8 * math.sin(151 * t)
+    return [round(r * math.cos(50 * t), 3), round(r * math.sin(50 * t), 3)]
+lines = [{"from": point(i), "to": point(i + 1)} for i in range(n)]
+print(json.dumps({"cut": [{"setting": "score", "lines": lines}]}))
+```
+
+- **Right:** 13,517 to 13,654 mm without duplicates, since it's 13,653.253 mm long, and rule 10 of
+  NOTES.md says that a curve of lines 0.1 mm or longer pays for its length to within 1%. It should
+  take 3 minutes and cost 1.90, as the same curve does with `n = 10000`. That one is charged as
+  13,651.691 mm and 140.995 s.
+- **Seen:** 13,326.968 mm, which is 2.4% short. Yet it takes 213.688 s, is billed as 4 minutes and
+  costs 2.41. Cornering goes from 2.770 to 45.763 s, and travel from 1.708 to 34.655 s.
+- **Two rules meet here.** The curve crosses itself at shallow angles, so it comes within 0.03 mm of
+  itself, which NOTES.md counts as an overlap. But rule 10 makes no exception for that, and rule 1
+  says that a member doesn't pay for going back to an overlap. Unlike bug 1, it needs no second
+  copy, and the curve is long.
+- **Separate rings do it too.** Score 120 rings of radius 25, each of 600 equal lines, with their
+  centers evenly round a circle of radius 20. Their 18,849.486 mm are charged as 18,441.170 mm,
+  which is 2.2% short, and take 232.012 s. With 120 lines each, they take 197.814 s.
+
+### More for the owner to decide
+The first three aren't in README.md or NOTES.md. The rest are, but weren't listed above.
+- **A tight curve is quicker as lines than as an arc.** Score 70 x 70 circles of radius 0.5, with
+  their centers 4 mm apart. As arcs they cost 10.31, with 306.787 s of cornering. As rings of 24
+  lines they cost 8.79, with 163.183 s.
+- **A whole circle's `start` is ignored.** One of radius 190 that starts at 225 has 3.032 s of
+  travel, as if it started at 0. With a sweep of 359.999, it has 0.725 s.
+- **A circle that's drawn as an arc, and again as lines, is charged twice.** One of radius 150 costs
+  4.26. With a ring of 1,000 lines on top of it, it costs 4.80.
+- **A patch's rows can miss thin areas altogether.** A hundred bars of 500 x 0.04, at (0, 0), (0, 1)
+  and so on, cost 5.40. Add an area of 1 x 100 at (0, 0), and the price falls to 3.88, with the time
+  at full power going from 41.667 to 0.833 s. Move the bars up by 0.02, and it's 5.41.
+- **A job is quoted on a sheet that would overhang the bed.** In acrylic-6mm, a rectangle of
+  290 x 400 costs 19.66. Its sheet has to lie 600 mm deep, on a bed that's 400 mm deep.
+- **A number with a computer's rounding error can't be read.** A coordinate of 0.30000000000000004
+  gives exit code 2. So a member's script has to round every number that it works out.
+
+### What else was tried, with no bug found
+- 4,055 random drawings of lines and arcs, with three cut settings, up to four passes, and random
+  accelerations, margins and sheets. Their cutting, cornering, travel, time at full power and sheet
+  cost matched a separate model. It left out drawings with a tie for the nearest cut.
+- 8,000 ellipses, waves, gentle arcs and rounded rectangles, each drawn to three decimal places, to
+  two, and both ways together. All were charged within 0.1% of their length.
+- Moving the rosette, and shuffling and reversing its lines, which changed no figure.
+- The command's options in any order, odd `--free-minutes`, links, pipes, odd file names, a byte
+  order mark, swapped files, a material that's listed twice, and its own output as a drawing.
+- The library from another project, by `stet add`, with a space built in code. Free minutes were
+  carried through four jobs, and a space, a drawing and a quote came back the same from JSON.
+- Large drawings, each under 5 s: 300,000 arcs, 200,000 circles through one point, 200,000 layers,
+  300 noisy copies of a ring, 10,000 nested areas, and a halftone of 100,000 round dots.
