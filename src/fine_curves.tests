@@ -6,7 +6,7 @@ import ./drawings { CutLayer, Drawing }
 import ./geometry { Arc, Degrees, Line, Point, Vector, direction }
 import ./laser { Quote }
 import ./makerspace { Space }
-import ./samples { Places, ring, rounded }
+import ./samples { Places, ring, rounded, touches }
 
 const demo_text: Str = embed "../demo/space.json"
 
@@ -57,4 +57,81 @@ test "the bricks of a slanted wall share their sides" {
   }
 
   expect 677 <= quoted("through", wall).cut_length.charged <= 679
+}
+
+type LineMicrons = Int where 100 <= it <= 400
+type Radius = Int where 3 <= it <= 20
+type Heading = Degrees where 0 <= it < 360
+
+// Whether two lines lie exactly on the same stretch, which is only ever cut once.
+fn coincide(a: Line, b: Line) -> Bool {
+  shared = [a.from, a.to, b.from, b.to].filter(end => {
+    touches(a, end.x.units, end.y.units) and touches(b, end.x.units, end.y.units)
+  })
+
+  shared.any(end => end != shared[0])
+}
+
+test "two rings that cross, at any angle, have the length and the cornering of both" (
+  radius: Radius,
+  microns: LineMicrons,
+  heading: Heading,
+  share_a_point: Bool,
+) {
+  // Both pass through (0, 0), where the second is at this angle to the first.
+  angle = each(Degrees(1.5), Degrees(4), Degrees(12), Degrees(70))
+  size = F64(radius)
+  sides = 6283 * radius / microns
+  [first, second] = [heading, heading + angle].map(outward => {
+    start = if share_a_point { F64(outward).to_radians() } else { 0.0 }
+    curve(sides, 3, t => polar(size, start + tau * t) - direction(outward).scale(size))
+  }) else panic("there are two")
+
+  (a, b, both) = (scored(first), scored(second), scored(first + second))
+  lost = a.cut_length.charged + b.cut_length.charged - both.cut_length.charged
+  added = both.seconds.cornering - a.seconds.cornering - b.seconds.cornering
+
+  // Rounding may put a line exactly on another. That saves its length, and costs a stop of 34 ms.
+  exact = first.sum(side => second.count(other => coincide(side, other)))
+  expect lost.units.abs() <= 1 + exact * (microns + 10)
+  expect added.units <= 2 + exact * 34
+}
+
+// Half the length for which two curves run together, in hundredths of a millimeter.
+type Half = Int where 500 <= it <= 1500
+
+test "curves that run together for 10 mm or more share that stretch" (
+  half: Half,
+  microns: (LineMicrons, LineMicrons),
+  heading: Heading,
+  places: Places,
+) {
+  // Both follow a circle of radius 30, but the second curls away at each end.
+  (together, start) = (F64(half) / 50.0, F64(heading).to_radians())
+  first = ring(30.0, 188_000 / microns.0)
+  second = curve((20 * half + 4000) / microns.1, places, t => {
+    along = (t - 0.5) * (together + 4.0)
+    beyond = max(along.abs() - together / 2.0, 0.0)
+    polar(30.01 + beyond * beyond / 4.0, start + along / 30.0)
+  })
+
+  // They stay within 0.03 mm for about 0.3 mm more at each end.
+  length = scored(first + second).cut_length
+  expect (F64(length.drawn - length.charged) - together).abs() <= 0.8
+}
+
+type Side = Int where 1 <= it <= 9
+
+test "curves that run together from one corner or end to another share that stretch" (
+  side: Side,
+  microns: (LineMicrons, LineMicrons),
+  heading: Heading,
+  places: Places,
+) {
+  start = F64(heading).to_radians()
+  first = ring(10.0, 62_800 / microns.0)
+  along = curve(1000 * side / microns.1, places, t => polar(10.01, start + t * F64(side) / 10.0))
+  away = curve(20, places, t => polar(10.01 + 3.0 * t, start))
+  length = scored(first + along + each([], away)).cut_length
+  expect (F64(length.drawn - length.charged) - F64(side)).abs() <= 0.05
 }
