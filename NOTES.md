@@ -22,8 +22,8 @@
 7. The total is the sum of the items, and no item is negative.
 8. A job that can be done gets a quote, and the reason that I'm given for a refusal is true.
 9. Moving my drawing on the page doesn't change its quote.
-10. A curve of lines 0.1 mm or longer pays for its length to within 1%, whether I draw it once or
-    twice. Copies that drift apart are two cuts there, as below.
+10. A curve of lines 0.1 mm or longer pays for its length to within 1%, even if it's short and drawn
+    twice, or crosses itself or another. Copies that drift apart are two cuts there, as below.
 11. If my job gets a quote both with and without something that burns nothing, the two quotes are
     the same in every figure.
 12. Where my areas overlap with the same settings, I pay for that spot once. Drawing an area again
@@ -36,10 +36,19 @@
 - Two settings are the same if their speed, power and passes are, whatever they're called. For
   engraving, their line spacing has to match too.
 - Straight cuts that are exactly in line, and touch or overlap, are first joined into one.
-- A straight cut then overlaps a longer one if both its ends are within 0.03 mm of that one's line,
-  carried on past its ends. Exactly 0.03 mm counts. Cuts that drift further apart are two cuts. That
-  can happen where two copies of a curve have different corners, and it bends sharply for the length
-  of their lines.
+- Straight cuts with the same end point are one path, unless it would double back there. Where more
+  than two meet, the straightest pairs are joined first.
+- A path has a corner at each end of a line of 10 mm or more, and where it turns by over 20 degrees.
+  To allow for rounding, each of the two lines adds 0.015 mm ÷ its length to that, in radians, up to
+  a right angle. Lines that are joined with no corner are a curve.
+- If neither is in a curve, a straight cut overlaps a longer one if both its ends are within 0.03 mm
+  of that one's line, carried on past its ends. Exactly 0.03 mm counts. Cuts that drift further
+  apart are two cuts.
+- A curve's line overlaps another cut where their paths stay within 0.03 mm for 10 mm or more, or
+  right round a ring, or between two corners or ends of either path. The line on which they part is
+  charged. Such a run counts as an overlap even if the paths change sides along it.
+- Curves that cross are cut whole, and the head stays on its curve through a point that they share.
+  But if rounding puts two of their lines exactly on the same stretch, it's cut once, by rule 1.
 - Where cuts overlap, the longest is kept first. Of two with the same length, it's the one that
   starts further left, or else lower. But a cut under 10 mm brings with it all the others under
   10 mm that are joined to it end to end, so that one copy of a curve is kept whole.

@@ -3,6 +3,7 @@ part proofs/cutting
 
 import vectors { vec2 }
 import ./geometry { Arc, Bounds, Line, Vector, direction, total_length }
+import ./joints { Joints, Way }
 import ./makerspace { CutSettings }
 import ./motion { Head, Move }
 import ./point_index { PointIndex }
@@ -43,7 +44,7 @@ pub fn estimate(
     lengths(unordered),
     lines.map(line => line.length()) + arcs.map(arc => arc.length()),
   )
-  strokes = route(unordered, head.position)
+  strokes = route(unordered, lines, head.position)
   speed = F64(settings.speed)
 
   var moves = strokes.map(stroke => stroke.move(speed, head.acceleration)), hops_time = 0.0
@@ -76,15 +77,17 @@ fn corner_speed(before: Vector, after: Vector, speed: F64) -> F64 {
   speed * max(before.dot(after), 0.0)
 }
 
-// Always goes next to the nearest end of a stroke that hasn't been cut.
-fn route(strokes: [Stroke], from: Vector) -> List<Stroke> {
+// Always goes next to the nearest end of a stroke that hasn't been cut. Where several meet, it
+// stays on its curve. The strokes begin with those of the `lines`.
+fn route(strokes: [Stroke], lines: [Line], from: Vector) -> List<Stroke> {
   claim is_permutation(lengths(result), lengths(strokes))
 
   var tips = PointIndex(strokes.flat_map(stroke => [stroke.start.position, stroke.end.position]))
   var is_cut = List.filled(strokes.size, false)
-  var ordered = List<Stroke>(), position = from
+  joined = Joints(lines)
+  var ordered = List<Stroke>(), next = tips.nearest(from)
   spec var order: List<Int> = []
-  while tips.nearest(position) is some(tip) {
+  while next is some(tip) {
     invariant is_cut.size == strokes.size and order.size == ordered.size
 
     invariant every at in 0..strokes.size {
@@ -99,7 +102,12 @@ fn route(strokes: [Stroke], from: Vector) -> List<Stroke> {
     stroke = if tip % 2 == 0 { strokes[at] } else { strokes[at].reversed() }
     ordered.push(stroke)
     spec order = order + [at]
-    position = stroke.end.position
+    way = Way { id: at, is_backward: tip % 2 == 1 }
+    next = if at < lines.size and joined.next_in_curve(way) is some(on) and not is_cut[on.id] {
+      on.slot()
+    } else {
+      tips.nearest(stroke.end.position)
+    }
   }
 
   if is_cut.has(false) { panic("the index missed a tip") }

@@ -1,5 +1,5 @@
 import math { pi }
-import ./geometry { Point }
+import ./geometry { Mm, Point }
 import ./samples { GridLine, line, rectangle, sample_space }
 
 // At this speed, a stop and a start cost 0.01 s together. A long hop takes 0.1 s more than its
@@ -54,8 +54,10 @@ test "each pass repeats the cuts and hops, after going back to the start" {
 }
 
 test "the route has each stroke exactly once" (grid: List<GridLine>) {
-  strokes = grid.map(each => line_stroke(each.scaled(10), origin))
-  ordered = route(strokes, Vector.zero())
+  unit = each(Mm(1), Mm(10))
+  lines = grid.map(each => each.scaled(unit))
+  strokes = lines.map(cut => line_stroke(cut, origin))
+  ordered = route(strokes, lines, Vector.zero())
   expect ordered.size == strokes.size
   for stroke in strokes {
     expect ordered.count(each => each == stroke or each == stroke.reversed())

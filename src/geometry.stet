@@ -66,6 +66,21 @@ pub fn Line.position_of(self, point: Point) -> Int {
   (point.x.units - @from.x.units) * @run() + (point.y.units - @from.y.units) * @rise()
 }
 
+// Returns how far a point is to the left of the line, times the line's length.
+pub fn Line.offset_of(self, point: Point) -> Int {
+  (point.y.units - @from.y.units) * @run() - (point.x.units - @from.x.units) * @rise()
+}
+
+// It's positive if the lines' directions are less than a right angle apart.
+pub fn Line.dot(self, other: Line) -> Int { @run() * other.run() + @rise() * other.rise() }
+
+// Returns the angle between the lines' directions, in radians from 0 to pi.
+pub fn Line.turn_to(self, other: Line) -> F64 {
+  F64(@run() * other.rise() - @rise() * other.run()).abs().atan2(F64(@dot(other)))
+}
+
+pub fn Line.reversed(self) -> Line { Line { from: @to, to: @from } }
+
 // Returns the length in millimeters.
 pub fn Line.length(self) -> F64 { F64(@squared_length()).sqrt() / 1000.0 }
 

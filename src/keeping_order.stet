@@ -1,13 +1,6 @@
 // Decides which straight cuts are kept where several nearly overlap: those that come first.
-import ./geometry { Line, Mm, Point }
-
-// In microns. Where what's kept of a path changes from one copy of it to another, up to 0.03 mm is
-// lost in x and in y. At both ends of a line this long, that's still less than 1% of it.
-const shortest_long_line = Mm(10).units
-
-pub fn is_short(line: Line) -> Bool {
-  line.squared_length() < shortest_long_line * shortest_long_line
-}
+import ./geometry { Line, Point }
+import ./joints { is_short }
 
 // The longest come first, but a short line brings all the short ones that are joined to it. So one
 // copy of a curve is kept whole, and not a patchwork of two with gaps at its seams.

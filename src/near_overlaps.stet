@@ -5,13 +5,11 @@ part proofs/near_overlaps
 
 import vectors { vec2 }
 import ./geometry { Line, Mm, Point, Vector }
-import ./keeping_order { is_short }
+import ./joints { is_short }
+import ./keeping_order
 import ./nearness { Fraction, Shadow, all_run_near, is_reached, passes_near, runs_near, spot_at }
 import ./point_index { PointIndex }
-
-// In microns. Rounding to two decimal places can put the end of a cut up to 29 microns to the side
-// of a longer one that it overlaps. A laser's beam is some 100 microns wide.
-const tolerance = 30
+import ./shared_runs { SharedRuns, tolerance }
 
 // In microns. What's left of a cut is within the tolerance of it, and so is a cut that overlaps it,
 // and what's left of that.
@@ -29,7 +27,7 @@ pub fn trim(drawn: [Line]) -> List<Line> {
   claim all_run_near(result, drawn, 30)
 
   lines = keeping_order.of(drawn.filter(line => line.from != line.to))
-  var middles = PointIndex(lines.map(middle))
+  var middles = PointIndex(lines.map(middle)), runs = SharedRuns(lines)
   var pieces: List<List<Line>> = lines.map(line => [line])
   var kept = List<Line>()
   prove every i in 0..lines.size { accounts_for(pieces[i], lines[i], kept) } by {
@@ -43,10 +41,10 @@ pub fn trim(drawn: [Line]) -> List<Line> {
 
     if pieces[id].is_empty() { continue }
 
-    // Two lines are compared at the longer one's turn, and the later of them gives way.
-    shorter = shorter_in_line(middles, lines, line)
-    for other in shorter {
-      if other >= id or not is_shorter(lines[other], line) { continue }
+    // Of two lines that overlap, the later gives way.
+    others = overlapping(edit runs, middles, lines, id)
+    for other in others {
+      if other >= id { continue }
       pieces[id] = left_over(pieces[id], line, pieces[other], lines[other])
     }
 
@@ -58,7 +56,7 @@ pub fn trim(drawn: [Line]) -> List<Line> {
 
     // A short line may still have to be found by a longer one.
     if cuts.is_empty() or not is_short(line) { middles.remove(id) }
-    for other in shorter {
+    for other in others {
       if other <= id { continue }
       pieces[other] = left_over(pieces[other], lines[other], cuts, line)
       if pieces[other].is_empty() { middles.remove(other) }
@@ -76,14 +74,24 @@ fn middle(line: Line) -> Vector {
     .scale(0.5)
 }
 
-// Returns the ids of the nearby lines that are in line with this one, and no longer than it. If one
-// overlaps it, that one's middle is within half a length of its ends. The search is wider than it
-// has to be, so that its floats never decide anything.
-fn shorter_in_line(middles: PointIndex, lines: [Line], line: Line) -> List<Int> {
+// Returns the ids of the lines that this one is compared with at its turn. If neither of two lines
+// is in a curve, they're compared at the longer one's turn.
+fn overlapping(edit runs: SharedRuns, middles: PointIndex, lines: [Line], id: Int) -> List<Int> {
+  line = lines[id]
+  close = nearby(middles, line)
+  straight = close.filter(other => {
+    if not is_in_line(lines[other], line) or runs.is_either_in_curve(id, other) { return false }
+    if other > id { not is_shorter(line, lines[other]) } else { is_shorter(lines[other], line) }
+  })
+
+  (straight + runs.duplicates_of(id, close)).sorted()
+}
+
+// If a shorter line overlaps this one, its middle is within half a length of this one's ends. The
+// search is wider than it has to be, so that its floats never decide anything.
+fn nearby(middles: PointIndex, line: Line) -> List<Int> {
   run = vec2(F64(line.run()), F64(line.rise()))
   middles.along(middle(line) - run, middle(line) + run, F64(2 * tolerance))
-    .filter(id => is_in_line(lines[id], line) and not is_shorter(line, lines[id]))
-    .sorted()
 }
 
 fn is_shorter(a: Line, b: Line) -> Bool { a.squared_length() < b.squared_length() }
@@ -91,10 +99,7 @@ fn is_shorter(a: Line, b: Line) -> Bool { a.squared_length() < b.squared_length(
 // Whether both ends of `line` are within the tolerance of the endless line through `longer`.
 fn is_in_line(line: Line, longer: Line) -> Bool {
   [line.from, line.to].all(end => {
-    (x, y) = (end.x.units - longer.from.x.units, end.y.units - longer.from.y.units)
-
-    // This is the distance to one side, times the longer line's length.
-    across = i128(longer.run() * y - longer.rise() * x)
+    across = i128(longer.offset_of(end))
     across * across <= i128(longer.squared_length()) * tolerance * tolerance
   })
 }
