@@ -3,10 +3,10 @@ import json
 import math { tau }
 import vectors { vec2 }
 import ./drawings { CutLayer, Drawing }
-import ./geometry { Arc, Degrees, Line, Point, Vector, direction }
+import ./geometry { Arc, Degrees, Line, Mm, Point, Vector, direction }
 import ./laser { Quote }
 import ./makerspace { Space }
-import ./samples { Places, ring, rounded, touches }
+import ./samples { Places, moved, ring, rounded, touches }
 
 const demo_text: Str = embed "../demo/space.json"
 
@@ -134,4 +134,22 @@ test "curves that run together from one corner or end to another share that stre
   away = curve(20, places, t => polar(10.01 + 3.0 * t, start))
   length = scored(first + along + each([], away)).cut_length
   expect (F64(length.drawn - length.charged) - F64(side)).abs() <= 0.05
+}
+
+const short_curve =
+  path([vec2(0.0, 0.0), vec2(0.09, 0.08), vec2(0.19, 0.17), vec2(0.27, 0.26), vec2(0.36, 0.34)])
+
+const short_copy = path([vec2(0.0, 0.0), vec2(0.12, 0.11), vec2(0.25, 0.23), vec2(0.36, 0.34)])
+
+test "a short curve that's drawn twice is cut once, without a break" {
+  found = quoted("through", short_curve + short_copy)
+  expect 0.49 <= found.cut_length.charged <= 0.501
+  expect found.seconds.cornering == 0.005
+}
+
+test "many short curves cost no more for being drawn twice" {
+  set_time_limit(120s)
+  places = List.filled_by(10_000, n => Point(Mm(n / 100), Mm(n % 100)))
+  found = quoted("through", places.flat_map(place => moved(short_curve + short_copy, place)))
+  expect found.cost.total == 6.66
 }
