@@ -153,3 +153,58 @@ test "many short curves cost no more for being drawn twice" {
   found = quoted("through", places.flat_map(place => moved(short_curve + short_copy, place)))
   expect found.cost.total == 6.66
 }
+
+type FewLines = Int where 1 <= it <= 12
+
+// In hundredths of a radian for each millimeter.
+type Bend = Int where -100 <= it <= 100
+
+// A curve from (0, 0) that bends evenly.
+data Sweep { heading: Heading, bend: Bend }
+
+fn Sweep.between(self, from: F64, to: F64, lines: Int, places: Places) -> List<Line> {
+  curve(lines, places, t => {
+    along = from + (to - from) * t
+    half_turn = along * F64(@bend) / 200.0
+    chord = if half_turn == 0.0 { along } else { along * half_turn.sin() / half_turn }
+    polar(chord, F64(@heading).to_radians() + half_turn)
+  })
+}
+
+test "any short curve that's drawn again between the same ends is cut as one copy" (
+  sweep: Sweep,
+  lines: FewLines,
+  places: Places,
+) {
+  counts = [lines, (lines * each(2..=6)).ceil_div(6)]
+  copies = counts.map(count => sweep.between(0.0, 0.115 * F64(lines), count, places))
+  found = quoted("through", copies.flat_map(each => each))
+  expect copies.any(one => {
+    alone = quoted("through", one)
+    0.99 <= F64(found.cut_length.charged) / F64(alone.cut_length.charged) <= 1.01
+      and found.seconds.cornering <= alone.seconds.cornering + 0.001
+  })
+}
+
+type Shift = Int where 50 <= it <= 350
+
+test "a short curve that's drawn as two overlapping parts is cut whole, without a break" (
+  sweep: Sweep,
+  microns: Shift,
+) {
+  shift = F64(microns) / 1000.0
+  parts = sweep.between(0.0, 0.5, 4, 3) + sweep.between(shift, shift + 0.5, each(3, 4, 5), 3)
+  found = quoted("through", parts)
+  expect 0.99 <= F64(found.cut_length.charged) / (0.5 + shift) <= 1.01
+  expect found.seconds.cornering == 0.005
+}
+
+test "a small ring that goes round twice is cut once, without a break" (
+  heading: Heading,
+  more: FewLines,
+) {
+  start = F64(heading).to_radians()
+  found = quoted("through", curve(48 + more, 3, t => polar(0.5, start + 1.9 * tau * t)))
+  expect 0.99 <= F64(found.cut_length.charged) / (0.5 * tau) <= 1.01
+  expect found.seconds.cornering <= 0.006
+}
