@@ -50,9 +50,10 @@
 - Curves that cross are cut whole, and the head stays on its curve through a point that they share.
   But if rounding puts two of their lines exactly on the same stretch, it's cut once, by rule 1.
 - Where cuts overlap, the longest is kept first. Of two with the same length, it's the one that
-  starts further left, or else lower. But a cut under 10 mm brings with it all the others under
-  10 mm that are joined to it end to end, so that one copy of a curve is kept whole.
+  starts further left, or else lower. But cuts under 10 mm come last, and are taken a path at a
+  time, longest first. Each brings the others that it's joined to, so that one copy is kept whole.
 - An end that sticks out past the kept cut is dropped too, if it's within 0.03 mm of it in x and y.
+  But it's kept where it joins what's left of one copy of a curve to another.
 - In a stack of close cuts, only what's kept stands in for another. So level cuts at y = 0, 0.03 and
   0.06 are charged as two. A cut of 10 mm or more isn't broken in two to save less than a twentieth
   of its length.

@@ -5,11 +5,8 @@ import vectors { vec2 }
 import ./geometry { Arc, Bounds, Line, Vector, direction, total_length }
 import ./joints { Joints, Way }
 import ./makerspace { CutSettings }
-import ./motion { Head, Move }
+import ./motion { Head, Move, joining_distance }
 import ./point_index { PointIndex }
-
-// Ends within this many millimeters are one path. An arc's end is seldom exactly on a micron.
-const joining_distance = 0.02
 
 // `cutting` is the time at the set speed, and `cornering` is what's lost by going slower. They
 // cover all the passes, but `length` is for one.

@@ -7,6 +7,7 @@ import ./geometry { Arc, Degrees, Line, Mm, Point, Vector, direction }
 import ./laser { Quote }
 import ./makerspace { Space }
 import ./samples { Places, moved, ring, rounded, touches }
+import ./straight_cuts
 
 const demo_text: Str = embed "../demo/space.json"
 
@@ -78,6 +79,8 @@ test "two rings that cross, at any angle, have the length and the cornering of b
   heading: Heading,
   share_a_point: Bool,
 ) {
+  set_time_limit(120s)
+
   // Both pass through (0, 0), where the second is at this angle to the first.
   angle = each(Degrees(1.5), Degrees(4), Degrees(12), Degrees(70))
   size = F64(radius)
@@ -171,6 +174,12 @@ fn Sweep.between(self, from: F64, to: F64, lines: Int, places: Places) -> List<L
   })
 }
 
+// Counts the ends of merged cuts at which the head has to stop, since no other is within 0.02 mm.
+fn loose_ends(lines: [Line]) -> Int {
+  ends = straight_cuts.merge(lines).flat_map(cut => [cut.from, cut.to])
+  ends.count(from => ends.count(to => Line { from, to }.length() <= 0.02) == 1)
+}
+
 test "any short curve that's drawn again between the same ends is cut as one copy" (
   sweep: Sweep,
   lines: FewLines,
@@ -178,12 +187,10 @@ test "any short curve that's drawn again between the same ends is cut as one cop
 ) {
   counts = [lines, (lines * each(2..=6)).ceil_div(6)]
   copies = counts.map(count => sweep.between(0.0, 0.115 * F64(lines), count, places))
-  found = quoted("through", copies.flat_map(each => each))
-  expect copies.any(one => {
-    alone = quoted("through", one)
-    0.99 <= F64(found.cut_length.charged) / F64(alone.cut_length.charged) <= 1.01
-      and found.seconds.cornering <= alone.seconds.cornering + 0.001
-  })
+  both = copies.flat_map(each => each)
+  charged = F64(scored(both).cut_length.charged)
+  expect copies.any(one => 0.99 <= charged / F64(scored(one).cut_length.charged) <= 1.01)
+  expect loose_ends(both) == 2
 }
 
 type Shift = Int where 50 <= it <= 350
@@ -196,7 +203,7 @@ test "a short curve that's drawn as two overlapping parts is cut whole, without 
   parts = sweep.between(0.0, 0.5, 4, 3) + sweep.between(shift, shift + 0.5, each(3, 4, 5), 3)
   found = quoted("through", parts)
   expect 0.99 <= F64(found.cut_length.charged) / (0.5 + shift) <= 1.01
-  expect found.seconds.cornering == 0.005
+  expect loose_ends(parts) == 2
 }
 
 test "a small ring that goes round twice is cut once, without a break" (

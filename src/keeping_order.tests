@@ -15,3 +15,9 @@ test "a line of 10 mm brings nothing" {
   lines = [line(0, 0, 10, 0), line(0, 5, 5, 5), line(0, 0, 0, 1)]
   expect of(lines.reversed()) == lines
 }
+
+test "of two paths between the same ends, all of the longer comes first" {
+  longer: List<Line> = [line(1, 0.1, 3, 0.1), line(3, 0.1, 4, 0), line(0, 0, 1, 0.1)]
+  shorter: List<Line> = [line(0, 0, 3, 0.01), line(3, 0.01, 4, 0)]
+  expect of(shorter + longer) == longer + shorter
+}

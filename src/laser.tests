@@ -419,6 +419,11 @@ test "a curve pays for its length and its time, drawn once or again with other r
   expect F64(found.seconds.cornering) <= F64(scored(coarse).seconds.cornering) * 1.1 + 0.005
 }
 
+test "copies of a ring whose lines are about 10 mm long aren't slowed at their seams" {
+  radius = radius_for(351, 9.999)
+  expect scored(ring(radius, 351, 3, 3.0) + ring(radius, 351, 2, 3.0)).seconds.cornering == 0.05
+}
+
 test "a fine curve pays for its length, though its copy starts a little further round" {
   found = scored(ring(2.0, 125) + ring(2.0, 125, start: 0.025))
   expect 12.44 <= found.cut_length.charged <= 12.69

@@ -3,6 +3,9 @@
 import ./geometry { Vector }
 import ./makerspace { Passes, Space }
 
+// Ends within this many millimeters are one path. An arc's end is seldom exactly on a micron.
+pub const joining_distance = 0.02
+
 // One part of an unbroken path. The head can't begin it any faster than `corner_speed`.
 pub data Move { length: F64, top_speed: F64, corner_speed: F64 = 0.0 }
 

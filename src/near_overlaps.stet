@@ -3,10 +3,12 @@
 // the cuts are on the page.
 part proofs/near_overlaps
 
+import math { pi }
 import vectors { vec2 }
 import ./geometry { Line, Mm, Point, Vector }
 import ./joints { is_short }
 import ./keeping_order
+import ./motion { joining_distance }
 import ./nearness { Fraction, Shadow, all_run_near, is_reached, passes_near, runs_near, spot_at }
 import ./point_index { PointIndex }
 import ./shared_runs { SharedRuns, tolerance }
@@ -65,14 +67,68 @@ pub fn trim(drawn: [Line]) -> List<Line> {
 
   prove every i in 0..lines.size { runs_near(lines[i], kept, 120) }
 
-  kept
+  kept + bridges(lines, runs.duplicated(), kept)
 }
 
-// In microns.
-fn middle(line: Line) -> Vector {
-  vec2(F64(line.from.x.units + line.to.x.units), F64(line.from.y.units + line.to.y.units))
-    .scale(0.5)
+// Where one copy of a curve takes over from another, an end that was dropped between them was no
+// crumb. This returns the lines that close such gaps along the `duplicated` lines.
+fn bridges(lines: [Line], duplicated: [Int], kept: [Line]) -> List<Line> {
+  claim all_run_near(result, lines, 30)
+
+  if duplicated.is_empty() { return [] }
+  ends = loose_ends(kept)
+  index = PointIndex(ends.map(cut => in_microns(cut.to)))
+  var found = List<Line>()
+  for id in duplicated {
+    invariant all_run_near(found, lines, 30)
+
+    line = lines[id]
+    close = index.along(in_microns(line.from), in_microns(line.to), F64(2 * tolerance))
+    gaps = gaps_between(close.map(at => ends[at]), line)
+    proof pieces_run_near(gaps, line, lines)
+    found.extend(gaps)
+  }
+
+  found
 }
+
+// Returns the cuts that meet no other at one end, each running toward that end.
+fn loose_ends(cuts: [Line]) -> List<Line> {
+  both_ways = cuts + cuts.map(cut => cut.reversed())
+  var counts = Map<Point, Int>()
+  for cut in both_ways { counts.increment(cut.to) }
+  both_ways.filter(cut => counts[cut.to] == 1)
+}
+
+// A gap has to lie ahead of both its cuts. A step aside or back is no part of the curve's length.
+fn gaps_between(ends: [Line], line: Line) -> List<Line> {
+  require line.from != line.to
+
+  claim are_pieces(result, line)
+
+  beside = ends
+    .filter(cut => is_near(cut.to, line, tolerance))
+    .sorted_by(cut => (line.position_of(cut.to), cut.to))
+  var gaps = List<Line>()
+  for at in 1..beside.size {
+    (before, after) = (beside[at - 1], beside[at].reversed())
+    gap = Line { from: before.to, to: after.from }
+    is_ahead = max(before.turn_to(gap), gap.turn_to(after)) < pi / 4.0
+    if is_ahead and is_worth_closing(gap, line) { gaps.push(gap) }
+  }
+
+  gaps
+}
+
+// Closing a gap adds two kinks. So one is left if it costs no stop, and next to no length.
+fn is_worth_closing(gap: Line, line: Line) -> Bool {
+  0 < max(gap.run().abs(), gap.rise().abs()) <= tolerance
+    and gap.length() > min(joining_distance, line.length() / 200.0)
+}
+
+fn in_microns(point: Point) -> Vector { vec2(F64(point.x.units), F64(point.y.units)) }
+
+fn middle(line: Line) -> Vector { (in_microns(line.from) + in_microns(line.to)).scale(0.5) }
 
 // Returns the ids of the lines that this one is compared with at its turn. If neither of two lines
 // is in a curve, they're compared at the longer one's turn.

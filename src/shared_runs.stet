@@ -52,6 +52,11 @@ pub fn SharedRuns.duplicates_of(edit self, id: Int, nearby: [Int]) -> List<Int> 
   @duplicates[id]
 }
 
+// Returns the lines for which a duplicate has been found.
+pub fn SharedRuns.duplicated(self) -> List<Int> {
+  List.filled_by(@lines.size, id => id).filter(id => not @duplicates[id].is_empty())
+}
+
 // All of a long run is a duplicate. Of a shorter one, only what's between two corners is.
 fn SharedRuns.judge_run(edit self, start: Pair) {
   if @visit(start) is not none { return }

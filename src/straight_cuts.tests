@@ -93,3 +93,15 @@ test "each stretch of a slant is cut once, however long the cuts and however the
 test "a short line gives way to even a slight piece of another" {
   expect_each_stretch_once(-12.202, 0.2137, [(2, 3, 3), (22, 1, 2), (3, 25, 3), (0, 20, 2)])
 }
+
+test "two copies of a curve leave no gap in a line that they share" {
+  first: List<Line> = [line(0.2, -0.94, 0.53, -0.74), line(0.53, -0.74, 0.62, -0.66)]
+  shared: List<Line> = [line(0.62, -0.66, 0.71, -0.57), line(0.57, -0.71, 0.65, -0.63)]
+  second: List<Line> = [line(0.65, -0.63, 0.73, -0.54), line(0.73, -0.54, 0.9, -0.2)]
+  expect merge(first + shared + second).has(line(0.62, -0.66, 0.65, -0.63))
+}
+
+test "a copy that ends a micron past the next cut's start isn't joined back to it" {
+  path: List<Line> = [line(6, 2, 9, 4), line(9, 4, 12, 7), line(12, 7, 24, 11)]
+  expect merge(path + [line(9, 4, 12.001, 7)]).size == 3
+}
