@@ -2,11 +2,12 @@
 import json
 import math { tau }
 import vectors { vec2 }
+import ./billing { Seconds }
 import ./drawings { CutLayer, Drawing }
 import ./geometry { Arc, Degrees, Line, Mm, Point, Vector, direction }
 import ./laser { Quote }
 import ./makerspace { Space }
-import ./samples { Places, moved, ring, rounded, touches }
+import ./samples { Places, moved, rectangle, ring, rounded, touches }
 import ./straight_cuts
 
 const demo_text: Str = embed "../demo/space.json"
@@ -214,4 +215,31 @@ test "a small ring that goes round twice is cut once, without a break" (
   found = quoted("through", curve(48 + more, 3, t => polar(0.5, start + 1.9 * tau * t)))
   expect 0.99 <= F64(found.cut_length.charged) / (0.5 * tau) <= 1.01
   expect found.seconds.cornering <= 0.006
+}
+
+fn beam_time(quote: Quote) -> Seconds { quote.seconds.cutting + quote.seconds.cornering }
+
+fn is_within_5_percent(found: Seconds, expected: Seconds) -> Bool {
+  (found - expected).abs() * 20 <= expected
+}
+
+test "small rings take as long as their circles" {
+  (radius, sides, seconds) = each<(Mm, Int, Seconds)>(
+    (0.5, 24, 9.403),
+    (1, 60, 13.297),
+    (2, 24, 18.805),
+    (2, 120, 18.805),
+    (5, 120, 34.749),
+  )
+
+  centers = List.filled_by(100, n => Point(Mm(n / 10 * 12), Mm(n % 10 * 12)))
+  expect beam_time(quoted("score", [], centers.map(center => Arc { center, radius }))) == seconds
+  one = ring(F64(radius), sides, each(3, 2))
+  expect is_within_5_percent(beam_time(scored(centers.flat_map(at => moved(one, at)))), seconds)
+}
+
+test "a rounded gentle curve isn't slowed, and nor are corners between long lines" {
+  expect is_within_5_percent(beam_time(scored(ring(20.0, 1000, places: 2))), 1.29)
+  expect scored(rectangle(0, 0, 50, 50)).seconds.total == 2.133
+  expect scored(path([vec2(0.0, 0.0), vec2(10.0, 0.0), vec2(18.0, 6.0)])).seconds.cornering == 0.035
 }
