@@ -1,6 +1,6 @@
 // Whole quotes for curves that are drawn as short lines, in the demo's space.
 import json
-import math { tau }
+import math { pi, tau }
 import vectors { vec2 }
 import ./billing { Seconds }
 import ./drawings { CutLayer, Drawing }
@@ -242,4 +242,59 @@ test "a rounded gentle curve isn't slowed, and nor are corners between long line
   expect is_within_5_percent(beam_time(scored(ring(20.0, 1000, places: 2))), 1.29)
   expect scored(rectangle(0, 0, 50, 50)).seconds.total == 2.133
   expect scored(path([vec2(0.0, 0.0), vec2(10.0, 0.0), vec2(18.0, 6.0)])).seconds.cornering == 0.035
+}
+
+type HeadSpeed = Int where 10 <= it <= 300
+type Sides = Int where 24 <= it <= 1000
+
+// The many passes keep the rounding of times from mattering.
+fn time_at(speed: HeadSpeed, lines: [Line], arcs: [Arc] = []) -> Seconds {
+  var space = demo_space()
+  edit score = space.materials["plywood-3mm"].cut["score"]
+  score.speed = Mm(speed)
+  score.passes = 1000
+  drawing = Drawing { cut: [CutLayer { setting: "score", lines, arcs }] }
+  beam_time(laser.quote(space, drawing, "plywood-3mm"))
+}
+
+test "any ring takes as long as its circle, at any speed, however it's rounded" (
+  speed: HeadSpeed,
+  any_sides: Sides,
+  microns: LineMicrons,
+  places: Places,
+  start: u8,
+) {
+  sides = each(24, any_sides)
+  radius = F64(microns) / 2000.0 / (pi / F64(sides)).sin()
+  expect is_within_5_percent(
+    time_at(speed, ring(radius, sides, places, F64(start))),
+    time_at(speed, [], [Arc { center: Point(0, 0), radius: rounded(radius) }]),
+  )
+}
+
+type Fillet = Mm where 0.4 <= it <= 4
+type Straight = Mm where 0.5 <= it <= 20
+
+test "a square's rounded corners take as long in lines as in arcs" (
+  speed: HeadSpeed,
+  radius: Fillet,
+  straight: Straight,
+  heading: Heading,
+  places: Places,
+) {
+  var corners = List<Vector>(), sides = List<Line>(), arcs = List<Arc>()
+  for quarter in 0..4 {
+    start = heading - Degrees(90 * quarter)
+    center = (direction(start) + direction(start + 90)).scale(F64(straight) / 2.0)
+    bend =
+      List.filled_by(7, n => center + direction(start + Degrees(90 - 15 * n)).scale(F64(radius)))
+    corners.extend(bend)
+    sides.append(path([bend[6], bend[6] - direction(start + 90).scale(F64(straight))]))
+    arcs.push(Arc { center: Point(rounded(center.x), rounded(center.y)), radius, start, sweep: 90 })
+  }
+
+  expect is_within_5_percent(
+    time_at(speed, path(corners + [corners[0]], places)),
+    time_at(speed, sides, arcs),
+  )
 }
