@@ -58,6 +58,11 @@
   0.06 are charged as two. A cut of 10 mm or more isn't broken in two to save less than a twentieth
   of its length.
 - The head stops at a gap of over 0.02 mm between two cuts, even one that a dropped end left.
+- Lines under 10 mm that turn by less than 50 degrees at each joint are timed as a bend. Each is cut
+  at the speed of the tightest circle that fits the curve around it. A bulge of up to 0.015 mm is
+  taken for rounding, and slows nothing.
+- Lines of 10 mm or more are only slowed at their corners, even if they make a ring, and the head is
+  so fast that it would slow down for that ring's circle.
 - Arcs merge only when their centers, radii and settings are the same.
 - A drawing may be anywhere on the page, since only its size counts. Exactly the bed's size fits.
 - A drawing that only fits the bed sideways is turned, so that (x, y) goes to (−y, x). The exception

@@ -2,11 +2,15 @@
 part proofs/cutting
 
 import vectors { vec2 }
+import ./bends
 import ./geometry { Arc, Bounds, Line, Vector, direction, total_length }
-import ./joints { Joints, Way }
+import ./joints { Joints, Way, shortest_long_line }
 import ./makerspace { CutSettings }
 import ./motion { Head, Move, joining_distance }
 import ./point_index { PointIndex }
+
+// In degrees. An octagon is timed as a curve, but a sharper turn only as a corner.
+const sharpest_bend = 50.0
 
 // `cutting` is the time at the set speed, and `cornering` is what's lost by going slower. They
 // cover all the passes, but `length` is for one.
@@ -44,12 +48,19 @@ pub fn estimate(
   strokes = route(unordered, lines, head.position)
   speed = F64(settings.speed)
 
-  var moves = strokes.map(stroke => stroke.move(speed, head.acceleration)), hops_time = 0.0
+  // Turning takes acceleration too, so a tight bend limits the speed.
+  top_speeds = turning_radii(strokes).map(radius => min(speed, (head.acceleration * radius).sqrt()))
+  var moves = List.filled_by(strokes.size, at => Move {
+    length: strokes[at].length,
+    top_speed: top_speeds[at],
+  })
+
+  var hops_time = 0.0
   for at in 1..strokes.size {
     invariant identical(moves.map(move => move.length), lengths(strokes))
 
     (end, start) = (strokes[at - 1].end, strokes[at].start)
-    if (start.position - end.position).length() <= joining_distance {
+    if end.meets(start) {
       moves[at].corner_speed = corner_speed(end.heading, start.heading, speed)
     } else {
       hops_time += head.hop_time(end.position, start.position)
@@ -72,6 +83,22 @@ pub fn estimate(
 // The head keeps the part of its speed that points the new way, so it stops for a right angle.
 fn corner_speed(before: Vector, after: Vector, speed: F64) -> F64 {
   speed * max(before.dot(after), 0.0)
+}
+
+// Returns the radius at which the head turns on each stroke of a route.
+fn turning_radii(strokes: [Stroke]) -> List<F64> {
+  var radii = List<F64>()
+  for at, stroke in strokes {
+    if strokes.get(at + 1) is some(next) and stroke.bends_into(next) { continue }
+    curve = strokes[radii.size..at + 1]
+    if curve.size == 1 {
+      radii.push(stroke.radius)
+    } else {
+      radii.append(bends.radii(curve.map(each => each.start.position) + [stroke.end.position]))
+    }
+  }
+
+  radii
 }
 
 // Always goes next to the nearest end of a stroke that hasn't been cut. Where several meet, it
@@ -139,9 +166,15 @@ fn arc_tip(arc: Arc, center: Vector, outward: Vector) -> Tip {
   Tip { position: center + outward.scale(F64(arc.radius)), heading }
 }
 
-// Turning takes acceleration too, so a tight arc limits the speed.
-fn Stroke.move(self, speed: F64, acceleration: F64) -> Move {
-  Move { length: @length, top_speed: min(speed, (acceleration * @radius).sqrt()) }
+fn Stroke.bends_into(self, next: Stroke) -> Bool {
+  @is_short_line()
+    and next.is_short_line()
+    and @end.meets(next.start)
+    and @end.heading.dot(next.start.heading) > sharpest_bend.to_radians().cos()
+}
+
+fn Stroke.is_short_line(self) -> Bool {
+  @radius == F64.infinity() and @length < F64(shortest_long_line)
 }
 
 fn Stroke.reversed(self) -> Stroke {
@@ -149,3 +182,5 @@ fn Stroke.reversed(self) -> Stroke {
 }
 
 fn Tip.reversed(self) -> Tip { Tip { ..self, heading: -@heading } }
+
+fn Tip.meets(self, other: Tip) -> Bool { (other.position - @position).length() <= joining_distance }

@@ -3,10 +3,12 @@ import json
 import math { pi, tau }
 import vectors { vec2 }
 import ./billing { Seconds }
+import ./cutting
 import ./drawings { CutLayer, Drawing }
 import ./geometry { Arc, Degrees, Line, Mm, Point, Vector, direction }
 import ./laser { Quote }
-import ./makerspace { Space }
+import ./makerspace { CutSettings, Space }
+import ./motion { Head, Move }
 import ./samples { Places, moved, rectangle, ring, rounded, touches }
 import ./straight_cuts
 
@@ -247,14 +249,12 @@ test "a rounded gentle curve isn't slowed, and nor are corners between long line
 type HeadSpeed = Int where 10 <= it <= 300
 type Sides = Int where 24 <= it <= 1000
 
-// The many passes keep the rounding of times from mattering.
-fn time_at(speed: HeadSpeed, lines: [Line], arcs: [Arc] = []) -> Seconds {
-  var space = demo_space()
-  edit score = space.materials["plywood-3mm"].cut["score"]
-  score.speed = Mm(speed)
-  score.passes = 1000
-  drawing = Drawing { cut: [CutLayer { setting: "score", lines, arcs }] }
-  beam_time(laser.quote(space, drawing, "plywood-3mm"))
+// The time for cutting and cornering. Where the head starts matters, since it's slow there anyway.
+fn time_from(home: Point, speed: HeadSpeed, lines: [Line], arcs: [Arc] = []) -> F64 {
+  var head = Head(demo_space())
+  settings = CutSettings { speed: Mm(speed), power: 15 }
+  found = cutting.estimate(edit head, straight_cuts.merge(lines), arcs, settings, home.bounds())
+  found.cutting + found.cornering
 }
 
 test "any ring takes as long as its circle, at any speed, however it's rounded" (
@@ -266,10 +266,10 @@ test "any ring takes as long as its circle, at any speed, however it's rounded" 
 ) {
   sides = each(24, any_sides)
   radius = F64(microns) / 2000.0 / (pi / F64(sides)).sin()
-  expect is_within_5_percent(
-    time_at(speed, ring(radius, sides, places, F64(start))),
-    time_at(speed, [], [Arc { center: Point(0, 0), radius: rounded(radius) }]),
-  )
+  center = Point(0, 0)
+  in_lines = time_from(center, speed, ring(radius, sides, places, F64(start)))
+  as_arc = time_from(center, speed, [], [Arc { center, radius: rounded(radius) }])
+  expect 0.95 <= in_lines / as_arc <= 1.05
 }
 
 type Fillet = Mm where 0.4 <= it <= 4
@@ -293,8 +293,26 @@ test "a square's rounded corners take as long in lines as in arcs" (
     arcs.push(Arc { center: Point(rounded(center.x), rounded(center.y)), radius, start, sweep: 90 })
   }
 
-  expect is_within_5_percent(
-    time_at(speed, path(corners + [corners[0]], places)),
-    time_at(speed, sides, arcs),
-  )
+  in_lines = path(corners + [corners[0]], places)
+  home = in_lines[0].from
+
+  // Two decimal places can flatten so short a bend, with no more of a ring to even that out.
+  least = if places == 2 { 0.93 } else { 0.95 }
+  expect least <= time_from(home, speed, in_lines) / time_from(home, speed, sides, arcs) <= 1.05
+}
+
+test "a wave takes about as long as its true radius allows at each spot" {
+  (height, period) = each((0.1, 2.0), (0.3, 2.0), (0.5, 3.0), (1.0, 4.0), (2.0, 5.0), (3.0, 10.0))
+  rate = tau / period
+  moves = List.filled_by(5000, n => {
+    phase = tau * F64(n) / 1000.0
+    stretch = vec2(1.0, height * rate * phase.sin()).length()
+    radius = stretch.powi(3) / (height * rate * rate * phase.cos().abs())
+    top_speed = min(100.0, (3000.0 * radius).sqrt())
+    Move { length: stretch * period / 1000.0, top_speed, corner_speed: 100.0 }
+  })
+
+  lines = (50.0 * period).to_int() else panic("it's small")
+  wave = curve(lines, each(3, 2), t => vec2(5.0 * period * t, -height * (5.0 * tau * t).cos()))
+  expect 0.95 <= F64(beam_time(scored(wave))) / motion.path_time(moves, 3000.0) <= 1.15
 }

@@ -1,9 +1,9 @@
 // Finds which line carries on from which, so that a path can be followed through a heap of lines.
 import ./geometry { Line, Mm, Point }
 
-// In microns. A line this long is never part of a curve. Where what's kept of a path changes from
+// A line this long is never part of a curve. Where what's kept of a path changes from
 // one copy to another, up to 0.03 mm is lost in x and in y, which is less than 1% of such a line.
-const shortest_long_line = Mm(10).units
+pub const shortest_long_line = Mm(10)
 
 // In degrees. A ring of 24 lines turns by 15 at each joint, and is a curve.
 const sharpest_curve = 20.0
@@ -23,7 +23,7 @@ pub data Joint { next: Way, is_corner: Bool }
 pub type Joints { by_way: List<Joint?> }
 
 pub fn is_short(line: Line) -> Bool {
-  line.squared_length() < shortest_long_line * shortest_long_line
+  line.squared_length() < shortest_long_line.units * shortest_long_line.units
 }
 
 // Whether the lines point the same way, as nearly as the neighbors in a rounded curve do.
