@@ -72,12 +72,61 @@ test "each refusal says why" with scenarios {
   })
 }
 
-test "a number with too many places is refused, and not rounded" with scenarios {
+test "a space's number with too many places is refused, and not rounded" with scenarios {
+  (exact, finer) = each(("0.50", "0.504"), (`"sheet_margin": 5`, `"sheet_margin": 5.0001`))
   with_demo(() => {
-    write_file("fine", demo_drawing.replace(`"radius": 25`, `"radius": 25.0004`))
-    write_file("dear", demo_space.replace("0.50", "0.504"))
-    expect run_command("space fine plywood-3mm").exit_code == 2
-    expect run_command("dear coasters plywood-3mm").exit_code == 2
+    write_file("fine", demo_space.replace(exact, finer))
+    expect run_command("fine coasters plywood-3mm").exit_code == 2
+  })
+}
+
+fn run_on(drawing: Str) -> CommandResult {
+  write_file("drawing", drawing)
+  run_command("space drawing plywood-3mm")
+}
+
+// Each corner is its x and y, as they're written.
+fn path(corners: [Str]) -> Text {
+  lines = List.filled_by(corners.size - 1, n => {
+    `{"from": [A], "to": [B]}`.replace("A", corners[n]).replace("B", corners[n + 1])
+  })
+
+  `{"cut": [{"setting": "through", "lines": [` + lines.join(", ") + "]}]}"
+}
+
+fn circle(radius: Str) -> Text {
+  `{"cut": [{"setting": "through", "arcs": [{"center": [0, 0], "radius": R}]}]}`.replace(
+    "R",
+    radius,
+  )
+}
+
+test "a square with computed corners has the quote of an exact one" with scenarios {
+  computed = path([
+    "6.123233995736766e-17, 0",
+    "50.00000000000001, 0",
+    "50, 49.99999999999999",
+    "0, 50",
+    "0, -1e-9",
+  ])
+
+  with_demo(() => {
+    found = run_on(computed)
+    expect found == run_on(path(["0, 0", "50, 0", "50, 50", "0, 50", "0, 0"]))
+    expect found.stdout.contains("13.353 s") and found.stdout.contains("Total         0.63")
+  })
+}
+
+test "the limits apply to the rounded drawing" with scenarios {
+  with_demo(() => {
+    expect run_on(path(["0, 0", "600.0004, 10"])).stdout.contains("Total         0.93")
+    for end in ["600.0005, 10", "-600.0005, 10"] {
+      expect run_on(path(["0, 0", end]))
+        == failure(1, "no quote: the drawing is 600.001 x 10 mm, but the bed is 600 x 400 mm")
+    }
+
+    expect run_on(circle("0")).exit_code == 2
+    expect run_on(circle("0.0004")) == run_on(circle("0"))
   })
 }
 
