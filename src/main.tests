@@ -1,3 +1,4 @@
+import decimal
 import server/scenarios { CommandResult, run_command, write_file }
 
 const demo_space: Str = embed "../demo/space.json"
@@ -128,6 +129,33 @@ test "the limits apply to the rounded drawing" with scenarios {
     expect run_on(circle("0")).exit_code == 2
     expect run_on(circle("0.0004")) == run_on(circle("0"))
   })
+}
+
+// In hundred thousandths.
+type Fine = Int where -400 <= it <= 400
+
+test "any number of a drawing is read as its nearest thousandth, however it's written" (
+  thousandths: i16,
+  fine: Fine,
+) with scenarios {
+  exact = 100 * Int(thousandths) + each(Int(fine), 50)
+  nearest = decimal.text(exact.sign() * ((exact.abs() + 50) / 100), 3)
+  plain = decimal.text(exact, 5)
+  written = each(plain, plain + "9".repeat(30), "{exact}e-5", "{decimal.text(exact, 18)}E+13")
+  quotes = each("", `"`)
+  with_demo(() => {
+    expect run_on(everywhere(written, quotes)) == run_on(everywhere(nearest, ""))
+  })
+}
+
+fn everywhere(number: Str, quotes: Str) -> Text {
+  drawing = `{"cut": [{"setting": "through", "lines": [{"from": [N, 0], "to": [50, N]}], `
+    + `"arcs": [{"center": [N, N], "radius": R, "start": N, "sweep": N}]}], "engrave": [`
+    + `{"setting": "fill", "outline": [[N, 0], [50, 0], [50, 1]], `
+    + `"holes": [[[N, 0], [40, 0], [40, N]]]}]}`
+  drawing
+    .replace("N", quotes + number + quotes)
+    .replace("R", quotes + number.trim_prefix("-") + quotes)
 }
 
 test "input that can't be used exits with 2" with scenarios {
