@@ -100,7 +100,7 @@
 - An outline that crosses itself is filled by the even-odd rule.
 - Each time is rounded to the nearest millisecond. The sheet and tube wear are rounded up to a cent.
 - The receipt's numbers have no commas, as in "Engraved: 250 patches, 1250 rows".
-- Lengths, speeds and angles have at most 3 decimal places, and prices 2. More are refused, not
-  rounded, and so is an unknown JSON field.
+- The space's lengths and speeds have at most 3 decimal places, and its prices 2. An unknown JSON
+  field is refused. A drawing's number may be in quotes, and is then rounded like any other.
 - So that the arithmetic is exact, coordinates and lengths are limited to a kilometer, prices to a
   billion, and a job to a second under a billion seconds.

@@ -1,11 +1,13 @@
 // What another Stet program imports. src/laser.stet has `quote`, and the claims about it.
 pub module
 
+import json
 import ./src/billing
 import ./src/drawings
 import ./src/geometry
 import ./src/laser as pricing
 import ./src/makerspace
+import ./src/reading
 import ./src/refusals
 import ./src/sheet
 import ./src/timing
@@ -54,6 +56,10 @@ pub type Price = makerspace.Price
 pub type Seconds = billing.Seconds
 pub type JobSeconds = billing.JobSeconds
 pub type Allowance = billing.Allowance
+
+// Reads a drawing from JSON as the command does. Its numbers are rounded to three decimal places,
+// and an exact half goes away from zero.
+pub fn read_drawing(source: [u8]) -> Drawing fails json.Error { reading.drawing(source) }
 
 // `free_minutes` is what the member has left. Nothing is stored, so a caller that runs the job
 // should save the quote's `minutes.free_left`.

@@ -1,12 +1,12 @@
 // The command, which reads a space and a drawing from JSON and prints a quote.
 import cli
 import io
-import json { Json }
+import json
 import system
 import ./billing { Allowance }
-import ./drawings { Drawing }
 import ./laser
 import ./makerspace { Space }
+import ./reading
 import ./receipt
 
 // Prices a laser job from its drawing.
@@ -24,9 +24,9 @@ Options is cli.Cli {
 
 type BadInput { message: Text }
 
-fn load<T: Json + Owned>(file: cli.File, what: Str) -> T {
+fn load<T: Owned>(file: cli.File, what: Str, decode: fn([u8]) -> T fails json.Error) -> T {
   contents = io.read(file.path()) catch e { fail BadInput { message: "{e}" } }
-  json.decode_strict<T>(contents) catch e { fail BadInput { message: "in the {what}: {e}" } }
+  decode(contents) catch e { fail BadInput { message: "in the {what}: {e}" } }
 }
 
 fn report(exit_code: u8, message: Str) -> u8 {
@@ -35,8 +35,14 @@ fn report(exit_code: u8, message: Str) -> u8 {
 
 fn main() -> u8 {
   options = cli.read<Options>("laser-quote") catch e { return cli.report(e) }
-  space = load<Space>(options.space, "space") catch e { return report(2, e.message) }
-  drawing = load<Drawing>(options.drawing, "drawing") catch e { return report(2, e.message) }
+  space = load(options.space, "space", source => json.decode_strict<Space>(source)) catch e {
+    return report(2, e.message)
+  }
+
+  drawing = load(options.drawing, "drawing", reading.drawing) catch e {
+    return report(2, e.message)
+  }
+
   quote = laser.quote(space, drawing, options.material, options.free_minutes) catch refusal {
     return report(1, "no quote: {refusal}")
   }

@@ -1,5 +1,6 @@
 import decimal
 import server/scenarios { CommandResult, run_command, write_file }
+import ./drawings { Drawing }
 
 const demo_space: Str = embed "../demo/space.json"
 const demo_drawing: Str = embed "../demo/coasters.json"

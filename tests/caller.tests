@@ -40,3 +40,9 @@ test "another program can tell that a job was turned" {
   upright = Drawing { cut: [CutLayer { setting: "through", lines }] }
   expect laser.quote(json.decode<Space>(demo_space), upright, "plywood-3mm").turned
 }
+
+test "another program can read a drawing with computed numbers" {
+  source = `{"cut": [{"setting": "through", "lines": [{"from": [6.1e-17, 0], "to": [99.9995, 0]}], `
+    + `"arcs": [{"center": [50, 0], "radius": 50.00000000000001, "sweep": 179.99999999999997}]}]}`
+  expect laser.read_drawing(source) == drawing()
+}
