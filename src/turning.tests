@@ -54,6 +54,13 @@ test "a drawing that fits neither way is refused, with its size as drawn" {
   expect refusal_of(drawing) == "the drawing is {size} mm, but the bed is 600 x 400 mm"
 }
 
+test "a job whose arc ends half a micron past the bed's size is turned" {
+  arc = Arc { center: Point(0, 0), radius: 100.001, start: 90, sweep: 30 }
+  drawing = cuts([line(0, -250, 350, 250)], [arc])
+  expect refusal_of(drawing) == none
+  expect quoted(drawing).turned
+}
+
 test "a turned job that's larger than the sheet is refused, with its size as drawn" {
   expect refusal_of(panel(350, 500), "acrylic-6mm")
     == "the drawing is 350 x 500 mm, but the sheet is 600 x 300 mm"
