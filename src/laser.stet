@@ -66,6 +66,15 @@ pub fn quote(space: Space, drawing: Drawing, material: Str, free_minutes: Allowa
       }
   }
 
+  // The size that a member is told never fits what it's said to be too large for.
+  claim if fails :larger_than_bed(shown, bed) {
+    bed == space.bed and not sheet.fits_either_way(shown, bed)
+  }
+
+  claim if fails :larger_than_sheet(shown, size) {
+    size == space.materials[material].sheet and not sheet.fits_either_way(shown, size)
+  }
+
   claim if fails refusal and refusal is :unknown_cut_setting(_) | :unknown_engrave_setting(_) {
     drawing.has_unknown_setting(refusal, space.materials[material])
   }
