@@ -67,7 +67,9 @@ pub fn trim(drawn: [Line]) -> List<Line> {
 
   prove every i in 0..lines.size { runs_near(lines[i], kept, 120) }
 
-  kept + bridges(lines, runs.duplicated(), kept)
+  joined = kept + bridges(lines, runs.duplicated(), kept)
+  prove all_run_near(joined, lines, 30)
+  joined
 }
 
 // Where one copy of a curve takes over from another, an end that was dropped between them was no
