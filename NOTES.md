@@ -31,6 +31,7 @@
 13. The order of my areas, or of their holes, doesn't change my quote.
 14. If my job is turned, every time, length and price is what I'd get by turning the drawing myself.
 15. A job that fits the bed as drawn is never turned, even if that would be cheaper.
+16. If I'm refused for the bed or the sheet, the size that I'm told doesn't fit it either way round.
 
 ## Other rules
 - Two settings are the same if their speed, power and passes are, whatever they're called. For
@@ -70,8 +71,7 @@
 - A turned job's rows still run across the bed's width. So a sliver that the rows would miss as
   drawn may burn once it's turned, or the reverse. It's charged if it burns as the job lies.
 - A refusal for the bed or the sheet gives the width and height as drawn, even for a turned job.
-- An arc's reach is rounded to a micron as it lies on the bed. Exactly half a micron may round
-  either way, and not always the same way after a turn.
+- An arc's reach is rounded to a micron. Exactly half a micron goes toward its center.
 - The sheet may lie either way, even if it overhangs. A job that fits neither way is refused.
 - The sheet used is one upright rectangle around what burns, with the space's margin on each side as
   far as the sheet reaches. Scraps inside it count as used.

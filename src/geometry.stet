@@ -114,28 +114,41 @@ pub fn Arc.angles(self) -> (Degrees, Degrees) {
   (low, low + max(@sweep, -@sweep))
 }
 
-// Returns the arc's bounds, to the nearest micron.
+// Returns the arc's bounds, to the nearest micron. Each side is worked out in the same way, so a
+// turn can't change how it's rounded.
 pub fn Arc.bounds(self) -> Bounds {
-  (low, high) = @angles()
-  var bounds = @bounds_at(low).union(@bounds_at(high))
-  for quarter in 1..8 {
-    angle = Degrees(90 * quarter)
-    if low < angle < high { bounds = bounds.union(@bounds_at(angle)) }
+  Bounds {
+    left: @center.x - reach(@radius, @angle_from(180)),
+    bottom: @center.y - reach(@radius, @angle_from(270)),
+    right: @center.x + reach(@radius, @angle_from(0)),
+    top: @center.y + reach(@radius, @angle_from(90)),
   }
-
-  bounds
 }
 
-fn Arc.bounds_at(self, angle: Degrees) -> Bounds {
-  outward = direction(angle)
-  x = @center.x + scale(@radius, outward.x)
-  y = @center.y + scale(@radius, outward.y)
-  Bounds { left: x, bottom: y, right: x, top: y }
+// Returns the angle between a direction and the nearest part of the arc.
+fn Arc.angle_from(self, heading: Angle) -> Degrees {
+  (low, high) = @angles()
+  past_low = Degrees.units((heading - low).units.floor_mod(Degrees(360).units))
+  max(min(past_low - (high - low), Degrees(360) - past_low), 0)
 }
 
-fn scale(radius: Length, sine: F64) -> Coordinate {
+// Returns how far a radius goes in a direction that's at this angle to it. Unlike a cosine, a sine
+// rounds alike on both sides of a right angle.
+fn reach(radius: Length, angle: Degrees) -> Coordinate {
+  sine = direction(Degrees(90) - angle).y
   microns = (F64(radius.units) * sine).round().to_int(-radius.units, radius.units)
   Mm.units(microns else panic("a sine is from -1 to 1"))
+}
+
+pub proof fn bounds_turn_with_the_arc(arc: Arc) {
+  claim if arc.bounds() returns drawn {
+    arc.turned().bounds().turned_back() == drawn
+  }
+
+  prove arc.turned().angle_from(90) == arc.angle_from(0)
+  prove arc.turned().angle_from(180) == arc.angle_from(90)
+  prove arc.turned().angle_from(270) == arc.angle_from(180)
+  prove arc.turned().angle_from(0) == arc.angle_from(270)
 }
 
 pub fn Bounds.width(self) -> Mm { @right - @left }

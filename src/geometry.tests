@@ -36,6 +36,15 @@ test "each point along a turned arc has gone from (x, y) to (-y, x)" (arc: Arc) 
   expect (after - vec2(-before.y, before.x)).length() < 1e-6
 }
 
+test "half a micron of an arc's reach is rounded toward its center, on every side" {
+  start = Degrees(30 * each(-12..=12))
+  bounds = Arc { center: Point(0, 0), radius: 100.001, start, sweep: 0 }.bounds()
+  expect bounds.width() == 0 and bounds.height() == 0
+  for side in [bounds.left, bounds.top] {
+    expect [0, 50_000, 86_603, 100_001].has(side.units.abs())
+  }
+}
+
 fn point_along(arc: Arc, share: F64) -> Vector {
   radians = (F64(arc.start) + F64(arc.sweep) * share).to_radians()
   arc.center.vector() + vec2(radians.cos(), radians.sin()).scale(F64(arc.radius))

@@ -133,6 +133,7 @@ pub fn quote(space: Space, drawing: Drawing, material: Str, free_minutes: Allowa
   stock = space.materials.get(material) else fail Refusal.unapproved_material(material)
   drawn = drawing.bounds_with_holes() else fail Refusal.nothing_to_do
   if not drawn.fits(space.bed) and not drawing.turned().fits(space.bed) {
+    proof drawings.bounds_turn_with_the_drawing(drawing)
     fail Refusal.larger_than_bed(drawn, space.bed)
   }
 
