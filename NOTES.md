@@ -1,14 +1,7 @@
 # Notes
 
 ## Open questions
-- Should a mark that burns nothing turn a job? Take an area of 10 x 400 mm and a dot at (0, 500).
-  That drawing only fits the bed sideways, but turning it would change its price from 8.30 to 1.81,
-  against rule 11. So it's quoted as it would be without the dot, and isn't turned.
-- Should a hole that sticks out of its outline turn a job? It does, since holes have to fit the bed.
-  Rule 11 is taken to mean lines, arcs and areas, and not holes.
-- Should a sliver that burns only one way round turn a job? It does if it burns as drawn, even if
-  the rows then miss it, since the job couldn't be run as drawn. If it burns nothing as drawn, it's
-  treated like the dot.
+None.
 
 ## Rules that must always hold
 1. Where my straight cuts overlap with the same settings, I pay for that stretch only once, and
@@ -25,7 +18,7 @@
 10. A curve of lines 0.1 mm or longer pays for its length to within 1%, even if it's short and drawn
     twice, or crosses itself or another. Copies that drift apart are two cuts there, as below.
 11. If my job gets a quote both with and without something that burns nothing, the two quotes are
-    the same in every figure.
+    the same in every figure. That means a line, an arc or an area, and not a hole.
 12. Where my areas overlap with the same settings, I pay for that spot once. Drawing an area again
     changes no figure of my quote.
 13. The order of my areas, or of their holes, doesn't change my quote.
@@ -68,6 +61,8 @@
 - A drawing may be anywhere on the page, since only its size counts. Exactly the bed's size fits.
 - A drawing that only fits the bed sideways is turned, so that (x, y) goes to (−y, x). The exception
   is where something burns as drawn, and all that does fits the bed as drawn, with its holes.
+- So a mark that burns nothing as drawn doesn't turn a job. A hole that sticks out can. So can a
+  sliver that burns as drawn, even if the rows then miss it.
 - A turned job's rows still run across the bed's width. So a sliver that the rows would miss as
   drawn may burn once it's turned, or the reverse. It's charged if it burns as the job lies.
 - A refusal for the bed or the sheet gives the width and height as drawn, even for a turned job.

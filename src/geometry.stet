@@ -141,9 +141,7 @@ fn reach(radius: Length, angle: Degrees) -> Coordinate {
 }
 
 pub proof fn bounds_turn_with_the_arc(arc: Arc) {
-  claim if arc.bounds() returns drawn {
-    arc.turned().bounds().turned_back() == drawn
-  }
+  claim if arc.bounds() returns drawn { arc.turned().bounds().turned_back() == drawn }
 
   prove arc.turned().angle_from(90) == arc.angle_from(0)
   prove arc.turned().angle_from(180) == arc.angle_from(90)

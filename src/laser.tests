@@ -67,6 +67,11 @@ test "a drawing as wide as the bed is quoted, and so is a shallow arc of a huge 
 
 expect in_plywood(cuts(rectangle(0, 0, 350, 350))) fails :larger_than_sheet(_, _)
 
+test "a whole circle's start is ignored" (start: Angle) {
+  circle = Arc { center: Point(0, 0), radius: 100 }
+  expect in_plywood(cuts([], [Arc { ..circle, start }])) == in_plywood(cuts([], [circle]))
+}
+
 test "a setting that the material doesn't have gets no quote" {
   layer = CutLayer { setting: "fill", lines: [line(0, 0, 1, 1)] }
   area = Area { setting: "through", outline: [Point(0, 0), Point(9, 0), Point(0, 9)] }

@@ -172,6 +172,12 @@ test "a sliver is charged if it burns as the job lies on the bed" {
   expect quoted(Drawing { ..small, engrave: [level_hourglass(500)] }) == quoted(small)
 }
 
+test "a sliver that burns as drawn turns a job, even if the rows then miss it" {
+  far_hourglass = filled([Point(0, 491), Point(0, 500), Point(0.1, 491), Point(0.1, 500)])
+  found = quoted(Drawing { ..panel(50, 50), engrave: [far_hourglass] })
+  expect found == Quote { ..quoted(panel(50, 50)), turned: true }
+}
+
 test "a tall drawing that burns only once it's turned is quoted" {
   found = quoted(Drawing { engrave: [level_hourglass(0), level_hourglass(500)] })
   expect found.turned
