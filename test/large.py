@@ -36,10 +36,10 @@ def quote(name, drawing):
     return json.loads(output)
 
 
-def check_length(name, pairs, expected):
+def check_length(name, pairs, expected, tolerance=1e-4):
     lines = [{"from": start, "to": end} for start, end in pairs]
     found = quote(name, {"cut": [{"setting": "through", "lines": lines}]})["cut_length"]["charged"]
-    assert math.isclose(found, expected, rel_tol=1e-4), (name, found, expected)
+    assert math.isclose(found, expected, rel_tol=tolerance), (name, found, expected)
 
 
 def polar(radius, turns):
@@ -76,6 +76,15 @@ check_length("a stack of close cuts", stack, sum(math.dist(*pair) for pair in st
 
 circle = [polar(500, i / 100_000) for i in range(100_000)]
 check_length("a fine curve drawn twice", sides(circle) * 2, math.tau * 500)
+
+rounded = [[round(x, 2), round(y, 2)] for x, y in circle[::4]]
+check_length("a fine curve and a rounded copy", sides(circle) + sides(rounded), math.tau * 500, 1e-3)
+
+# Their corners are sums of floats, which the command has to round.
+ring = [polar(100, i / 3000) for i in range(3000)]
+centers = [polar(80, i / 100) for i in range(100)]
+rings = [side for x, y in centers for side in sides([[x + dx, y + dy] for dx, dy in ring])]
+check_length("fine rings that cross", rings, 100 * math.tau * 100)
 
 seconds = quote("a fine outline", {"engrave": [{"setting": "fill", "outline": circle}]})["seconds"]
 assert math.isclose(seconds["full_power"], math.pi * 500**2 / 0.05 / 100, rel_tol=1e-4), seconds
