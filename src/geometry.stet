@@ -117,11 +117,12 @@ pub fn Arc.angles(self) -> (Degrees, Degrees) {
 // Returns the arc's bounds, to the nearest micron. Each side is worked out in the same way, so a
 // turn can't change how it's rounded.
 pub fn Arc.bounds(self) -> Bounds {
+  reaches = List.filled_by(4, side => reach(@radius, @angle_from(Degrees(90 * side))))
   Bounds {
-    left: @center.x - reach(@radius, @angle_from(180)),
-    bottom: @center.y - reach(@radius, @angle_from(270)),
-    right: @center.x + reach(@radius, @angle_from(0)),
-    top: @center.y + reach(@radius, @angle_from(90)),
+    right: @center.x + reaches[0],
+    top: @center.y + reaches[1],
+    left: @center.x - reaches[2],
+    bottom: @center.y - reaches[3],
   }
 }
 
@@ -141,7 +142,9 @@ fn reach(radius: Length, angle: Degrees) -> Coordinate {
 }
 
 pub proof fn bounds_turn_with_the_arc(arc: Arc) {
-  claim if arc.bounds() returns drawn { arc.turned().bounds().turned_back() == drawn }
+  claim if arc.bounds() returns drawn {
+    if arc.turned().bounds() returns turned { turned.turned_back() == drawn }
+  }
 
   prove arc.turned().angle_from(90) == arc.angle_from(0)
   prove arc.turned().angle_from(180) == arc.angle_from(90)

@@ -208,8 +208,8 @@ pub proof fn bounds_turn_with_the_drawing(drawing: Drawing) {
   }
 
   if drawing.bounds_with_holes() returns some(drawn) {
-    parts_turn_with_the_drawing(drawing)
     if drawing.turned().bounds_with_holes() returns some(outer) {
+      parts_turn_with_the_drawing(drawing)
       prove every part: Bounds {
         if drawing.turned().has_part_or_hole(part) { holds(drawn, part.turned_back()) }
       }
@@ -226,7 +226,7 @@ pub proof fn bounds_turn_with_the_drawing(drawing: Drawing) {
 
 proof fn parts_turn_with_the_drawing(drawing: Drawing) {
   require every layer in drawing.cut {
-    every arc in layer.arcs { arc.bounds() returns _ }
+    every arc in layer.arcs { arc.bounds() returns _ and arc.turned().bounds() returns _ }
   }
 
   claim every part: Bounds {
