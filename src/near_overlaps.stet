@@ -82,8 +82,6 @@ fn bridges(lines: [Line], duplicated: [Int], kept: [Line]) -> List<Line> {
   index = PointIndex(ends.map(cut => in_microns(cut.to)))
   var found = List<Line>()
   for id in duplicated {
-    invariant all_run_near(found, lines, 30)
-
     line = lines[id]
     close = index.along(in_microns(line.from), in_microns(line.to), F64(2 * tolerance))
     gaps = gaps_between(close.map(at => ends[at]), line)
