@@ -32,9 +32,10 @@ None.
 - Straight cuts that are exactly in line, and touch or overlap, are first joined into one.
 - Straight cuts with the same end point are one path, unless it would double back there. Where more
   than two meet, the straightest pairs are joined first.
-- A path has a corner at each end of a line of 10 mm or more, and where it turns by over 20 degrees.
-  To allow for rounding, each of the two lines adds 0.015 mm ÷ its length to that, in radians, up to
-  a right angle. Lines that are joined with no corner are a curve.
+- A path has a corner at each end of a line of 10 mm or more, where a turn swings the shorter line's
+  far end by over 0.5 mm, and where it turns by over 20 degrees. To allow for rounding, each of the
+  two lines adds 0.015 mm ÷ its length to that angle, in radians, up to a right angle. Lines that
+  are joined with no corner are a curve.
 - If neither is in a curve, a straight cut overlaps a longer one if both its ends are within 0.03 mm
   of that one's line, carried on past its ends. Exactly 0.03 mm counts. Cuts that drift further
   apart are two cuts.

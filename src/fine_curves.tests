@@ -142,6 +142,14 @@ test "curves that run together from one corner or end to another share that stre
   expect (F64(length.drawn - length.charged) - F64(side)).abs() <= 0.05
 }
 
+test "two coarse rings share a side, though their corners are blunt" (heading: Heading) {
+  (start, apart) = (F64(heading).to_radians() + pi / 24.0, 40.0 * (pi / 24.0).cos())
+  first = curve(24, 3, t => polar(20.0, start + tau * t))
+  second = curve(24, 2, t => direction(heading).scale(apart) + polar(20.0, start + tau * t))
+  length = scored(first + second).cut_length
+  expect (length.drawn - length.charged - 5.221).abs() <= 0.02
+}
+
 const short_curve =
   path([vec2(0.0, 0.0), vec2(0.09, 0.08), vec2(0.19, 0.17), vec2(0.27, 0.26), vec2(0.36, 0.34)])
 

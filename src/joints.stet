@@ -5,8 +5,11 @@ import ./geometry { Line, Mm, Point }
 // one copy to another, up to 0.03 mm is lost in x and in y, which is less than 1% of such a line.
 pub const shortest_long_line = Mm(10)
 
-// In degrees. A ring of 24 lines turns by 15 at each joint, and is a curve.
+// In degrees. A small ring of 24 lines turns by 15 at each joint, and is a curve.
 const sharpest_curve = 20.0
+
+// In millimeters. Even a slight turn shows as a corner if it swings a line's far end further.
+const widest_swing = 0.5
 
 // In millimeters. Rounding to two decimal places can move one point this far relative to another.
 pub const rounding_error = 0.015
@@ -81,10 +84,15 @@ fn Joints.join(edit self, take ways: List<Way>, lines: [Line]) {
     if @after(a) is not none or @after(b.reversed()) is not none { continue }
     (before, next) = (a.line(lines), b.line(lines))
     if before.dot(next) < 0 and are_aligned(before, next.reversed()) { continue }
-    is_corner = not (is_short(before) and is_short(next) and are_aligned(before, next))
+    is_corner = not are_one_curve(before, next)
     @by_way[a.slot()] = Joint { next: b, is_corner }
     @by_way[b.reversed().slot()] = Joint { next: a.reversed(), is_corner }
   }
+}
+
+fn are_one_curve(a: Line, b: Line) -> Bool {
+  swing = a.turn_to(b) * min(a.length(), b.length())
+  is_short(a) and is_short(b) and are_aligned(a, b) and swing <= widest_swing
 }
 
 // It's infinite for an upright line.

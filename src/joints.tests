@@ -25,10 +25,12 @@ test "where curves cross at a shared point, each carries on as itself" {
   }
 }
 
-test "a sharp turn or a line of 10 mm makes a corner, and doubling back makes an end" {
+test "a clear turn or a line of 10 mm makes a corner, and doubling back makes an end" {
   (next, is_corner) = each<(Line, Bool?)>(
-    (line(0, 0, 5, 1.8), some(false)),
-    (line(0, 0, 5, 1.9), some(true)),
+    (line(0, 0, 1, 0.36), some(false)),
+    (line(0, 0, 1, 0.4), some(true)),
+    (line(0, 0, 5, 0.49), some(false)),
+    (line(0, 0, 5, 0.51), some(true)),
     (line(0, 0, 9.999, 0.1), some(false)),
     (line(0, 0, 10, 0.1), some(true)),
     (line(0, 0, -5, 3), some(true)),

@@ -78,7 +78,8 @@ circle = [polar(500, i / 100_000) for i in range(100_000)]
 check_length("a fine curve drawn twice", sides(circle) * 2, math.tau * 500)
 
 rounded = [[round(x, 2), round(y, 2)] for x, y in circle[::4]]
-check_length("a fine curve and a rounded copy", sides(circle) + sides(rounded), math.tau * 500, 1e-3)
+both = sides(circle) + sides(rounded)
+check_length("a fine curve and a rounded copy", both, math.tau * 500, 1e-3)
 
 # Their corners are sums of floats, which the command has to round.
 ring = [polar(100, i / 3000) for i in range(3000)]
