@@ -5,7 +5,10 @@ None.
 
 ## Rules that must always hold
 1. Where my straight cuts overlap with the same settings, I pay for that stretch only once, and
-   not for going back to it either, even if their ends were rounded to two decimal places.
+   not for going back to it either, even if their ends were rounded to two decimal places. But
+   along a curve, an overlap that isn't exact has to run for 10 mm, from corner to corner, or right
+   round a ring. A straight side under 10 mm, between rounded corners that are drawn as lines, is
+   part of a curve.
 2. Removing duplicates never loses a cut that I drew, or adds one that I didn't.
 3. A material that isn't in the approved table gets no quote.
 4. A drawing that's larger than the bed, both as drawn and after a quarter turn, gets no quote.
@@ -52,7 +55,8 @@ None.
 - In a stack of close cuts, only what's kept stands in for another. So level cuts at y = 0, 0.03 and
   0.06 are charged as two. A cut of 10 mm or more isn't broken in two to save less than a twentieth
   of its length.
-- The head stops at a gap of over 0.02 mm between two cuts, even one that a dropped end left.
+- The head stops at a gap of over 0.02 mm between two cuts, even one that a dropped end left. At
+  exactly 0.02 mm it may or may not stop, depending on where the gap is in the drawing.
 - Lines under 10 mm that turn by less than 50 degrees at each joint are timed as a bend. Each is cut
   at the speed of the tightest circle that fits the curve around it. A bulge of up to 0.015 mm is
   taken for rounding, and slows nothing.
