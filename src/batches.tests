@@ -1,11 +1,9 @@
 import ./geometry { Point }
-import ./samples { line, sample_space }
+import ./samples { line, one_line, sample_space }
 
 fn batches_of(layers: [CutLayer]) -> List<Batch> {
   of(Drawing { cut: layers }, sample_space().materials["plywood"])
 }
-
-fn one_line(setting: Str) -> CutLayer { CutLayer { setting, lines: [line(0, 0, 100, 0)] } }
 
 test "the fastest settings go first, wherever their layer is" {
   names = each(["score", "through"], ["through", "score"])

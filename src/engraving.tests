@@ -1,5 +1,5 @@
 import ./geometry { Point }
-import ./samples { Cell, sample_space }
+import ./samples { Cell, Corners, sample_space }
 
 // At this speed, turning round at the end of a row takes 0.2 s.
 const fill = EngraveSettings { speed: 100, power: 50, line_spacing: 0.1 }
@@ -73,8 +73,6 @@ test "the largest outline is measured without overflow" {
 }
 
 // Corners are 6 mm apart, and a row's middle is often level with one.
-type Corners = [(Cell, Cell); 4]
-
 fn outline_of(corners: Corners) -> Outline {
   corners[..].map(((x, y)) => Point(Mm(6 * x), Mm(6 * y)))
 }

@@ -1,26 +1,15 @@
 // Whole quotes for curves that are drawn as short lines, in the demo's space.
-import json
 import math { pi, tau }
 import vectors { vec2 }
 import ./billing { Seconds }
 import ./cutting
-import ./drawings { CutLayer, Drawing }
 import ./geometry { Arc, Degrees, Line, Mm, Point, Vector, direction }
 import ./laser { Quote }
 import ./makerspace { CutSettings, Space }
 import ./motion { Head, Move }
-import ./samples { Places, moved, rectangle, ring, rounded, touches }
+import ./quoting { in_demo, scored_in_demo }
+import ./samples { Places, cuts, demo_space, moved, rectangle, ring, rounded, touches }
 import ./straight_cuts
-
-const demo_text: Str = embed "../demo/space.json"
-
-fn demo_space() -> Space { json.try_decode<Space>(demo_text) else panic("it's valid") }
-
-fn quoted(setting: Str, lines: [Line], arcs: [Arc] = []) -> Quote {
-  laser.quote(demo_space(), Drawing { cut: [CutLayer { setting, lines, arcs }] }, "plywood-3mm")
-}
-
-fn scored(lines: [Line]) -> Quote { quoted("score", lines) }
 
 fn path(corners: [Vector], places: Places = 3) -> List<Line> {
   points = corners.map(at => Point(rounded(at.x, places), rounded(at.y, places)))
@@ -36,7 +25,9 @@ fn polar(radius: F64, radians: F64) -> Vector { vec2(radians.cos(), radians.sin(
 
 test "a rosette that crosses itself is cut whole" {
   set_time_limit(120s)
-  found = scored(curve(90_000, 3, t => polar(40.0 + 8.0 * (151.0 * tau * t).sin(), 50.0 * tau * t)))
+  found = scored_in_demo(
+    curve(90_000, 3, t => polar(40.0 + 8.0 * (151.0 * tau * t).sin(), 50.0 * tau * t))
+  )
   expect 13_640 <= found.cut_length.charged <= 13_654
   expect found.seconds.total <= 150
   expect found.cost.total == 1.9
@@ -45,7 +36,8 @@ test "a rosette that crosses itself is cut whole" {
 test "rings that cross each other are cut whole" {
   set_time_limit(120s)
   centers = List.filled_by(120, n => direction(Degrees(3 * n)).scale(20.0))
-  found = scored(centers.flat_map(center => curve(600, 3, t => center + polar(25.0, tau * t))))
+  found =
+    scored_in_demo(centers.flat_map(center => curve(600, 3, t => center + polar(25.0, tau * t))))
   expect 18_830 <= found.cut_length.charged <= 18_850
   expect found.seconds.total <= 205
 }
@@ -60,7 +52,7 @@ test "the bricks of a slanted wall share their sides" {
     }
   }
 
-  expect 677 <= quoted("through", wall).cut_length.charged <= 679
+  expect 677 <= in_demo(cuts(wall)).cut_length.charged <= 679
 }
 
 type LineMicrons = Int where 100 <= it <= 400
@@ -93,7 +85,7 @@ test "two rings that cross, at any angle, have the length and the cornering of b
     curve(sides, 3, t => polar(size, start + tau * t) - direction(outward).scale(size))
   }) else panic("there are two")
 
-  (a, b, both) = (scored(first), scored(second), scored(first + second))
+  (a, b, both) = (scored_in_demo(first), scored_in_demo(second), scored_in_demo(first + second))
   lost = a.cut_length.charged + b.cut_length.charged - both.cut_length.charged
   added = both.seconds.cornering - a.seconds.cornering - b.seconds.cornering
 
@@ -122,7 +114,7 @@ test "curves that run together for 10 mm or more share that stretch" (
   })
 
   // They stay within 0.03 mm for about 0.3 mm more at each end.
-  length = scored(first + second).cut_length
+  length = scored_in_demo(first + second).cut_length
   expect (F64(length.drawn - length.charged) - together).abs() <= 0.8
 }
 
@@ -138,7 +130,7 @@ test "curves that run together from one corner or end to another share that stre
   first = ring(10.0, 62_800 / microns.0)
   along = curve(1000 * side / microns.1, places, t => polar(10.01, start + t * F64(side) / 10.0))
   away = curve(20, places, t => polar(10.01 + 3.0 * t, start))
-  length = scored(first + along + each([], away)).cut_length
+  length = scored_in_demo(first + along + each([], away)).cut_length
   expect (F64(length.drawn - length.charged) - F64(side)).abs() <= 0.05
 }
 
@@ -146,7 +138,7 @@ test "two coarse rings share a side, though their corners are blunt" (heading: H
   (start, apart) = (F64(heading).to_radians() + pi / 24.0, 40.0 * (pi / 24.0).cos())
   first = curve(24, 3, t => polar(20.0, start + tau * t))
   second = curve(24, 2, t => direction(heading).scale(apart) + polar(20.0, start + tau * t))
-  length = scored(first + second).cut_length
+  length = scored_in_demo(first + second).cut_length
   expect (length.drawn - length.charged - 5.221).abs() <= 0.02
 }
 
@@ -156,7 +148,7 @@ const short_curve =
 const short_copy = path([vec2(0.0, 0.0), vec2(0.12, 0.11), vec2(0.25, 0.23), vec2(0.36, 0.34)])
 
 test "a short curve that's drawn twice is cut once, without a break" {
-  found = quoted("through", short_curve + short_copy)
+  found = in_demo(cuts(short_curve + short_copy))
   expect 0.49 <= found.cut_length.charged <= 0.501
   expect found.seconds.cornering == 0.005
 }
@@ -164,7 +156,7 @@ test "a short curve that's drawn twice is cut once, without a break" {
 test "many short curves cost no more for being drawn twice" {
   set_time_limit(120s)
   places = List.filled_by(10_000, n => Point(Mm(n / 100), Mm(n % 100)))
-  found = quoted("through", places.flat_map(place => moved(short_curve + short_copy, place)))
+  found = in_demo(cuts(places.flat_map(place => moved(short_curve + short_copy, place))))
   expect found.cost.total == 6.66
 }
 
@@ -199,8 +191,8 @@ test "any short curve that's drawn again between the same ends is cut as one cop
   counts = [lines, (lines * each(2..=6)).ceil_div(6)]
   copies = counts.map(count => sweep.between(0.0, 0.115 * F64(lines), count, places))
   both = copies.flat_map(each => each)
-  charged = F64(scored(both).cut_length.charged)
-  expect copies.any(one => 0.99 <= charged / F64(scored(one).cut_length.charged) <= 1.01)
+  charged = F64(scored_in_demo(both).cut_length.charged)
+  expect copies.any(one => 0.99 <= charged / F64(scored_in_demo(one).cut_length.charged) <= 1.01)
   expect loose_ends(both) == 2
 }
 
@@ -212,7 +204,7 @@ test "a short curve that's drawn as two overlapping parts is cut whole, without 
 ) {
   shift = F64(microns) / 1000.0
   parts = sweep.between(0.0, 0.5, 4, 3) + sweep.between(shift, shift + 0.5, each(3, 4, 5), 3)
-  found = quoted("through", parts)
+  found = in_demo(cuts(parts))
   expect 0.99 <= F64(found.cut_length.charged) / (0.5 + shift) <= 1.01
   expect loose_ends(parts) == 2
 }
@@ -222,7 +214,7 @@ test "a small ring that goes round twice is cut once, without a break" (
   more: FewLines,
 ) {
   start = F64(heading).to_radians()
-  found = quoted("through", curve(48 + more, 3, t => polar(0.5, start + 1.9 * tau * t)))
+  found = in_demo(cuts(curve(48 + more, 3, t => polar(0.5, start + 1.9 * tau * t))))
   expect 0.99 <= F64(found.cut_length.charged) / (0.5 * tau) <= 1.01
   expect found.seconds.cornering <= 0.006
 }
@@ -243,15 +235,19 @@ test "small rings take as long as their circles" {
   )
 
   centers = List.filled_by(100, n => Point(Mm(n / 10 * 12), Mm(n % 10 * 12)))
-  expect beam_time(quoted("score", [], centers.map(center => Arc { center, radius }))) == seconds
+  expect beam_time(scored_in_demo([], centers.map(center => Arc { center, radius }))) == seconds
   one = ring(F64(radius), sides, each(3, 2))
-  expect is_within_5_percent(beam_time(scored(centers.flat_map(at => moved(one, at)))), seconds)
+  expect is_within_5_percent(
+    beam_time(scored_in_demo(centers.flat_map(at => moved(one, at)))),
+    seconds,
+  )
 }
 
 test "a rounded gentle curve isn't slowed, and nor are corners between long lines" {
-  expect is_within_5_percent(beam_time(scored(ring(20.0, 1000, places: 2))), 1.29)
-  expect scored(rectangle(0, 0, 50, 50)).seconds.total == 2.133
-  expect scored(path([vec2(0.0, 0.0), vec2(10.0, 0.0), vec2(18.0, 6.0)])).seconds.cornering == 0.035
+  expect is_within_5_percent(beam_time(scored_in_demo(ring(20.0, 1000, places: 2))), 1.29)
+  expect scored_in_demo(rectangle(0, 0, 50, 50)).seconds.total == 2.133
+  expect scored_in_demo(path([vec2(0.0, 0.0), vec2(10.0, 0.0), vec2(18.0, 6.0)])).seconds.cornering
+    == 0.035
 }
 
 type HeadSpeed = Int where 10 <= it <= 300
@@ -322,5 +318,5 @@ test "a wave takes about as long as its true radius allows at each spot" {
 
   lines = (50.0 * period).to_int() else panic("it's small")
   wave = curve(lines, each(3, 2), t => vec2(5.0 * period * t, -height * (5.0 * tau * t).cos()))
-  expect 0.95 <= F64(beam_time(scored(wave))) / motion.path_time(moves, 3000.0) <= 1.15
+  expect 0.95 <= F64(beam_time(scored_in_demo(wave))) / motion.path_time(moves, 3000.0) <= 1.15
 }

@@ -3,22 +3,10 @@ import ./billing { Seconds }
 import ./drawings { Area, CutLayer }
 import ./geometry { Angle, Arc, Dimensions, Length, Line, Mm, Outline, Point }
 import ./makerspace { Acceleration, CutSettings, Price, Speed }
+import ./quoting { engraved_in_demo, in_demo, in_sample, refusal_in_demo, scored_on_large_bed }
 import ./samples {
-  Cell, GridLine, NearLine, Places, box, filled, line, moved, moved_point, rectangle, ring, rounded,
-  sample_space, touches,
-}
-
-fn cuts(lines: [Line], arcs: [Arc] = []) -> Drawing {
-  Drawing { cut: [CutLayer { setting: "through", lines, arcs }] }
-}
-
-fn in_plywood(drawing: Drawing) -> Quote { quote(sample_space(), drawing, "plywood") }
-
-const demo_space: Str = embed "../demo/space.json"
-
-fn in_demo(drawing: Drawing, material: Str = "plywood-3mm") -> Quote {
-  space = json.try_decode<Space>(demo_space) else panic("the demo's space is valid")
-  quote(space, drawing, material)
+  Cell, GridLine, NearLine, Places, box, cuts, filled, line, moved, moved_point, rectangle, ring,
+  rounded, sample_space, touches,
 }
 
 test "a rectangle's quote is as worked out by hand" {
@@ -56,31 +44,31 @@ test "a drawing that's larger than the bed gets no quote" {
     Drawing { ..cuts([line(0, 0, 1, 0)]), engrave: [far_area] },
   )
 
-  expect in_plywood(drawing) fails :larger_than_bed(_, _)
+  expect in_sample(drawing) fails :larger_than_bed(_, _)
 }
 
 test "a drawing as wide as the bed is quoted, and so is a shallow arc of a huge circle" {
-  expect in_plywood(cuts(rectangle(1000, 1000, 1600, 1300))).cost.sheet == 18
+  expect in_sample(cuts(rectangle(1000, 1000, 1600, 1300))).cost.sheet == 18
   arc = Arc { center: Point(0, -5000), radius: 5000, start: 89, sweep: 2 }
-  expect in_plywood(cuts([], [arc])).cut_length.charged == 174.533
+  expect in_sample(cuts([], [arc])).cut_length.charged == 174.533
 }
 
-expect in_plywood(cuts(rectangle(0, 0, 350, 350))) fails :larger_than_sheet(_, _)
+expect in_sample(cuts(rectangle(0, 0, 350, 350))) fails :larger_than_sheet(_, _)
 
 test "a whole circle's start is ignored" (start: Angle) {
   circle = Arc { center: Point(0, 0), radius: 100 }
-  expect in_plywood(cuts([], [Arc { ..circle, start }])) == in_plywood(cuts([], [circle]))
+  expect in_sample(cuts([], [Arc { ..circle, start }])) == in_sample(cuts([], [circle]))
 }
 
 test "a setting that the material doesn't have gets no quote" {
   layer = CutLayer { setting: "fill", lines: [line(0, 0, 1, 1)] }
   area = Area { setting: "through", outline: [Point(0, 0), Point(9, 0), Point(0, 9)] }
-  expect in_plywood(Drawing { cut: [layer] }) fails :unknown_cut_setting("fill")
-  expect in_plywood(Drawing { engrave: [area] }) fails :unknown_engrave_setting("through")
+  expect in_sample(Drawing { cut: [layer] }) fails :unknown_cut_setting("fill")
+  expect in_sample(Drawing { engrave: [area] }) fails :unknown_engrave_setting("through")
 }
 
 test "a drawing that burns nothing gets no quote" {
-  expect in_plywood(each(Drawing {}, cuts([]), cuts([line(1, 1, 1, 1)]))) fails :nothing_to_do
+  expect in_sample(each(Drawing {}, cuts([]), cuts([line(1, 1, 1, 1)]))) fails :nothing_to_do
 }
 
 fn engraved(outline: Outline, line_spacing: Length) -> Quote {
@@ -175,8 +163,8 @@ test "a dot doesn't have to fit the sheet" {
 }
 
 test "what burns nothing still has to fit the bed, and to name a known setting" {
-  reason = in_demo(cuts(small_square + [dot(700, 0)])).material catch refusal { "{refusal}" }
-  expect reason == "the drawing is 700 x 50 mm, but the bed is 600 x 400 mm"
+  expect refusal_in_demo(cuts(small_square + [dot(700, 0)]))
+    == "the drawing is 700 x 50 mm, but the bed is 600 x 400 mm"
 
   material = each("plywood-3mm", "acrylic-6mm")
   expect in_demo(square_and_flat_area("deep"), material) fails :unknown_engrave_setting("deep")
@@ -213,7 +201,7 @@ test "marks that burn nothing change no figure, wherever they are" (
     }
   }
 
-  expect in_plywood(marked) == in_plywood(clean)
+  expect in_sample(marked) == in_sample(clean)
 }
 
 test "an area that burns anything counts with its whole outline" {
@@ -222,8 +210,6 @@ test "an area that burns anything counts with its whole outline" {
   expect found.sheet_used == Piece { width: 30, height: 100 }
   expect found.seconds.engraving == 36.2
 }
-
-fn engraved_in_demo(areas: [Area]) -> Quote { in_demo(Drawing { engrave: areas }) }
 
 const square_outline = box(50, 50, 0, 0)
 
@@ -245,8 +231,8 @@ test "a hole turns the beam off, and changes neither the time nor the sheet" {
 
 test "a hole has to fit the bed, but not the sheet" {
   wide = filled(square_outline, [box(660, 50, 40, 0)])
-  reason = engraved_in_demo([wide]).material catch refusal { "{refusal}" }
-  expect reason == "the drawing is 700 x 50 mm, but the bed is 600 x 400 mm"
+  expect refusal_in_demo(Drawing { engrave: [wide] })
+    == "the drawing is 700 x 50 mm, but the bed is 600 x 400 mm"
 
   large = Drawing { engrave: [filled(square_outline, [box(560, 400, 40, 0)])] }
   expect in_demo(large, "acrylic-6mm").sheet_used == Piece { width: 60, height: 60 }
@@ -300,11 +286,11 @@ test "at any slant, each stretch is charged once for each of its settings" (
   (places, mm, seconds) = each((3, Mm(0.002), Seconds(0.001)), (2, Mm(0.02), Seconds(0.002)))
   drawing = Drawing { cut: drawn.map(cut => cut.layer(angle, places)) }
   if stretches.is_empty() {
-    expect in_plywood(drawing) fails :nothing_to_do
+    expect in_sample(drawing) fails :nothing_to_do
     return
   }
 
-  found = in_plywood(drawing)
+  found = in_sample(drawing)
   expect (found.cut_length.charged - Mm(10) * stretches.size).abs() <= mm * stretches.size
   expect (found.seconds.cutting - stretches.values().sum()).abs() <= seconds * stretches.size
 }
@@ -333,7 +319,7 @@ test "reordering, reversing, halving or repeating cuts changes only the drawn le
     messy.push(if at % 2 == 0 { cut } else { Line { from: cut.from, to: middle } })
   }
 
-  (clean, found) = (in_plywood(cuts(lines)), in_plywood(cuts(messy)))
+  (clean, found) = (in_sample(cuts(lines)), in_sample(cuts(messy)))
   expect found == Quote {
     ..clean,
     cut_length: CutLengths { ..clean.cut_length, drawn: found.cut_length.drawn },
@@ -357,8 +343,8 @@ test "moving a drawing on the page doesn't change its quote" (
 ) {
   lines = frame + grid.map(each => each.scaled(25))
   origin = Point(Mm.units(1001 * Int(x)), Mm.units(1001 * Int(y)))
-  expect in_plywood(drawing_at(origin, lines, arcs))
-    == in_plywood(drawing_at(Point(0, 0), lines, arcs))
+  expect in_sample(drawing_at(origin, lines, arcs))
+    == in_sample(drawing_at(Point(0, 0), lines, arcs))
 }
 
 test "cuts 0.03 mm apart are one, and 0.031 mm apart are two, anywhere on the page" {
@@ -367,7 +353,7 @@ test "cuts 0.03 mm apart are one, and 0.031 mm apart are two, anywhere on the pa
   level = [line(0, 0, 100, 0), line(0, gap, 100, gap)]
   upright = [line(0, 0, 0, 100), line(gap, 0, gap, 100)]
   drawn = moved(each(level, upright), Point(place, place))
-  expect in_plywood(cuts(drawn)).cut_length == CutLengths { drawn: 200, charged }
+  expect in_sample(cuts(drawn)).cut_length == CutLengths { drawn: 200, charged }
 }
 
 test "in a stack of level cuts, only one that's kept stands in for another" {
@@ -390,19 +376,13 @@ test "moving cuts that are nearly in line doesn't change their quote" (
 ) {
   lines = frame + near.map(each => each.along(20, Mm(7.501) * rise))
   origin = Point(Mm.units(30_001 * Int(x)), Mm.units(30_001 * Int(y)))
-  expect in_plywood(cuts(moved(lines, origin))) == in_plywood(cuts(lines))
-}
-
-// The bed and the sheet are large enough for any of these tests' paths.
-fn scored(lines: [Line]) -> Quote {
-  var space = Space { ..sample_space(), bed: Dimensions { width: 3000, height: 3000 } }
-  space.materials["plywood"].sheet = space.bed
-  quote(space, Drawing { cut: [CutLayer { setting: "score", lines }] }, "plywood")
+  expect in_sample(cuts(moved(lines, origin))) == in_sample(cuts(lines))
 }
 
 test "a ring that's drawn again a micron to the side takes no longer" {
   path = ring(100.0, 60)
-  (once, twice) = (scored(path), scored(path + moved(path, Point(0.001, 0))))
+  (once, twice) =
+    (scored_on_large_bed(path), scored_on_large_bed(path + moved(path, Point(0.001, 0))))
   expect (twice.seconds.total - once.seconds.total).abs() <= 0.002
 }
 
@@ -419,18 +399,21 @@ test "a curve pays for its length and its time, drawn once or again with other r
   side = each(0.1, F64(microns) / 1000.0)
   radius = radius_for(sides, side)
   (fine, coarse) = (ring(radius, sides, 3, F64(start)), ring(radius, sides, 2, F64(start)))
-  found = scored(each(fine, coarse, fine + coarse))
+  found = scored_on_large_bed(each(fine, coarse, fine + coarse))
   expect 0.99 <= F64(found.cut_length.charged) / (side * F64(sides)) <= 1.01
-  expect F64(found.seconds.cornering) <= F64(scored(coarse).seconds.cornering) * 1.1 + 0.005
+  expect F64(found.seconds.cornering)
+    <= F64(scored_on_large_bed(coarse).seconds.cornering) * 1.1 + 0.005
 }
 
 test "copies of a ring whose lines are about 10 mm long aren't slowed at their seams" {
   radius = radius_for(351, 9.999)
-  expect scored(ring(radius, 351, 3, 3.0) + ring(radius, 351, 2, 3.0)).seconds.cornering == 0.05
+  expect scored_on_large_bed(
+    ring(radius, 351, 3, 3.0) + ring(radius, 351, 2, 3.0)
+  ).seconds.cornering == 0.05
 }
 
 test "a fine curve pays for its length, though its copy starts a little further round" {
-  found = scored(ring(2.0, 125) + ring(2.0, 125, start: 0.025))
+  found = scored_on_large_bed(ring(2.0, 125) + ring(2.0, 125, start: 0.025))
   expect 12.44 <= found.cut_length.charged <= 12.69
 }
 
@@ -447,11 +430,11 @@ test "a fine curve pays for its length and its time, wherever its copy's corners
   )
 
   first = ring(radius, sides)
-  found = scored(first + again)
+  found = scored_on_large_bed(first + again)
   expect 0.99 <= F64(found.cut_length.charged) / (0.1 * F64(sides)) <= 1.01
 
   // Copies that meet exactly are joined into one path. That can leave a seam, and a stop of 0.05 s.
-  extra = F64(found.seconds.cornering) - F64(scored(again).seconds.cornering) * 1.1
+  extra = F64(found.seconds.cornering) - F64(scored_on_large_bed(again).seconds.cornering) * 1.1
   expect extra <= 0.005 or (extra <= 0.055 and (meets(first, again) or meets(again, first)))
 }
 
@@ -461,7 +444,9 @@ fn meets(path: [Line], other: [Line]) -> Bool {
 
 test "copies of a fine curve that are joined by an exact overlap have one seam" {
   radius = radius_for(100, 0.1)
-  found = scored(ring(radius, 100) + moved(ring(radius, 100, 2, 0.247), Point(0.004, -0.004)))
+  found = scored_on_large_bed(
+    ring(radius, 100) + moved(ring(radius, 100, 2, 0.247), Point(0.004, -0.004))
+  )
   expect 9.9 <= found.cut_length.charged <= 10.1
   expect found.seconds.cornering <= 0.1
 }
@@ -499,7 +484,7 @@ test "drawing a path again, with its ends rounded differently, adds no time of a
   }
 
   // A single needless stop would take 0.05 s.
-  (once, twice) = (scored(path), scored(path + again))
+  (once, twice) = (scored_on_large_bed(path), scored_on_large_bed(path + again))
   expect (twice.seconds.total - once.seconds.total).abs() <= 0.005
 }
 

@@ -1,33 +1,19 @@
 // Whole quotes for engraved lettering and logos, in the demo's space.
-import json
 import random
 import ./billing { Cost, Seconds }
 import ./drawings { Area, Drawing }
 import ./geometry { Mm, Outline, Point }
 import ./laser { Quote }
-import ./makerspace { EngraveSettings, Space }
-import ./samples { Cell, box, filled, moved_point }
+import ./quoting { engraved_in_demo }
+import ./samples { Cell, Corners, box, filled, moved_point }
 import ./timing { Engraved }
-
-const demo_space: Str = embed "../demo/space.json"
-
-// "logo" has the values of "fill", and "dark" differs only in its power.
-type Setting = fill | logo | dark
-
-fn quoted(areas: [Area], material: Str = "plywood-3mm") -> Quote {
-  var space = json.try_decode<Space>(demo_space) else panic("the demo's space is valid")
-  edit settings = space.materials[material].engrave
-  settings["logo"] = settings["fill"]
-  settings["dark"] = EngraveSettings { ..settings["fill"], power: 50 }
-  laser.quote(space, Drawing { engrave: areas }, material)
-}
 
 fn Quote.beam_times(self) -> (Seconds, Seconds) { (@seconds.engraving, @seconds.full_power) }
 
 const square = filled(box(50, 50, 0, 0))
 
 test "a line of letters is swept straight across" {
-  found = quoted(List.filled_by(20, n => filled(box(7, 10, Mm(10 * n), 0))))
+  found = engraved_in_demo(List.filled_by(20, n => filled(box(7, 10, Mm(10 * n), 0))))
   expect found.engraved == Engraved { patches: 1, rows: 100 }
   expect found.beam_times() == (85.667, 11.667)
   expect found.seconds.travel == 0.758
@@ -42,61 +28,63 @@ test "areas are neighbors up to exactly the widest gap in x, and if they touch i
     (Point(0, 10.001), 2, 200, Seconds(0.288)),
   )
 
-  found = quoted([filled(box(10, 10, 0, 0)), filled(box(10, 10, corner.x, corner.y))])
+  found = engraved_in_demo([filled(box(10, 10, 0, 0)), filled(box(10, 10, corner.x, corner.y))])
   expect found.engraved == Engraved { patches, rows }
   expect found.seconds.travel == travel
   expect found.seconds.engraving == 46.667
 }
 
 test "a neighbor's neighbor is in the same patch" {
-  found =
-    quoted([Point(0, 0), Point(140, 0), Point(70, 5)].map(at => filled(box(10, 10, at.x, at.y))))
+  found = engraved_in_demo(
+    [Point(0, 0), Point(140, 0), Point(70, 5)].map(at => filled(box(10, 10, at.x, at.y)))
+  )
   expect found.engraved == Engraved { patches: 1, rows: 150 }
   expect found.seconds.engraving == 81.667
 }
 
 test "an overlap is charged once for each of its settings" {
-  alone = quoted([square])
+  alone = engraved_in_demo([square])
   expect alone.engraved == Engraved { patches: 1, rows: 500 }
   expect alone.beam_times() == (183.333, 20.833)
   expect alone.cost.total == 2.14
-  expect quoted([square, square]) == alone
-  expect quoted([square, Area { ..square, setting: "logo" }]) == alone
+  expect engraved_in_demo([square, square]) == alone
+  expect engraved_in_demo([square, Area { ..square, setting: "logo" }]) == alone
 
-  darkened = quoted([square, Area { ..square, setting: "dark" }])
+  darkened = engraved_in_demo([square, Area { ..square, setting: "dark" }])
   expect darkened.engraved == Engraved { patches: 2, rows: 1000 }
   expect darkened.beam_times() == (366.667, 62.5)
 
-  staggered = quoted([square, filled(box(50, 50, 25, 25))])
+  staggered = engraved_in_demo([square, filled(box(50, 50, 25, 25))])
   expect staggered.engraved == Engraved { patches: 1, rows: 750 }
   expect staggered.beam_times() == (295.833, 36.458)
 }
 
 test "another area may fill part of a hole" {
-  found = quoted([Area { ..square, holes: [box(30, 30, 10, 10)] }, filled(box(10, 10, 20, 20))])
+  found =
+    engraved_in_demo([Area { ..square, holes: [box(30, 30, 10, 10)] }, filled(box(10, 10, 20, 20))])
   expect found.beam_times() == (183.333, 14.167)
   expect (found.sheet_used.width, found.sheet_used.height) == (60, 60)
 }
 
 test "a frame costs the same with a hole or as four bars" {
-  frame = quoted([filled(box(200, 100, 0, 0), [box(190, 90, 5, 5)])])
+  frame = engraved_in_demo([filled(box(200, 100, 0, 0), [box(190, 90, 5, 5)])])
   expect frame.engraved == Engraved { patches: 1, rows: 1000 }
   expect frame.beam_times() == (866.667, 24.167)
   expect frame.seconds.travel == 0.845
   expect frame.cost == Cost { machine_time: 7.5, sheet: 0.77, tube_wear: 0.03, total: 8.3 }
 
   bars = [box(200, 5, 0, 0), box(200, 5, 0, 95), box(5, 90, 0, 5), box(5, 90, 195, 5)]
-  expect quoted(bars.map(bar => filled(bar))) == frame
+  expect engraved_in_demo(bars.map(bar => filled(bar))) == frame
 }
 
 test "the rows are those of the patch, and not of each area" {
-  found = quoted(List.filled_by(10, n => filled(box(35, 1, 0, Mm(n)))), "acrylic-6mm")
+  found = engraved_in_demo(List.filled_by(10, n => filled(box(35, 1, 0, Mm(n)))), "acrylic-6mm")
   expect found.engraved == Engraved { patches: 1, rows: 118 }
   expect found.beam_times() == (39.333, 2.36)
 }
 
 test "a row along the seam between two areas meets only the upper one" {
-  found = quoted([filled(box(300, 0.05, 0, 0)), filled(box(120, 0.05, 0, 0.05))])
+  found = engraved_in_demo([filled(box(300, 0.05, 0, 0)), filled(box(120, 0.05, 0, 0.05))])
   expect found.engraved == Engraved { patches: 1, rows: 1 }
   expect found.beam_times() == (0.6, 0.1)
 }
@@ -104,15 +92,16 @@ test "a row along the seam between two areas meets only the upper one" {
 test "an area that burns nothing links no others, but one that only its patch's rows miss does" {
   apart: List<Area> = [square, filled(box(50, 50, 150, 0))]
   sliver = box(10, 0.01, 95, 0)
-  expect quoted(apart + [filled(sliver, [sliver])]) == quoted(apart)
+  expect engraved_in_demo(apart + [filled(sliver, [sliver])]) == engraved_in_demo(apart)
 
-  linked = quoted(apart + [filled(sliver)])
+  linked = engraved_in_demo(apart + [filled(sliver)])
   expect linked.engraved == Engraved { patches: 1, rows: 500 }
-  expect linked.seconds.full_power == quoted(apart).seconds.full_power
+  expect linked.seconds.full_power == engraved_in_demo(apart).seconds.full_power
 }
 
+type Setting = fill | logo | dark
+
 // These often overlap, touch, or are exactly the widest gap apart.
-type Corners = [(Cell, Cell); 4]
 data Mark { setting: Setting, place: (Cell, Cell), outline: Corners, holes: [Corners?; 3] }
 
 fn Mark.outline_of(self, corners: Corners) -> Outline {
@@ -132,7 +121,7 @@ test "the order of the areas, or of their holes, changes no figure" (marks: List
   var rng = random.new(seed), shuffled = areas_of(marks)
   rng.shuffle(edit shuffled)
   for edit area in shuffled { rng.shuffle(edit area.holes) }
-  expect quoted(shuffled) == quoted(areas_of(marks))
+  expect engraved_in_demo(shuffled) == engraved_in_demo(areas_of(marks))
 }
 
 test "drawing areas again changes no figure, from any corner and either way round" (
@@ -144,7 +133,7 @@ test "drawing areas again changes no figure, from any corner and either way roun
     Area { ..areas[at], outline: if at % 3 == 1 { outline.reversed() } else { outline } }
   })
 
-  expect quoted(areas + again) == quoted(areas)
+  expect engraved_in_demo(areas + again) == engraved_in_demo(areas)
 }
 
 test "moving areas and their holes on the page changes no figure" (
@@ -159,5 +148,5 @@ test "moving areas and their holes on the page changes no figure" (
     holes: area.holes.map(hole => hole.map(corner => moved_point(corner, offset))),
   })
 
-  expect quoted(moved) == quoted(areas_of(marks))
+  expect engraved_in_demo(moved) == engraved_in_demo(areas_of(marks))
 }

@@ -1,8 +1,8 @@
 import decimal
 import server/scenarios { CommandResult, run_command, write_file }
 import ./drawings { Drawing }
+import ./samples { demo_space, demo_space_json }
 
-const demo_space: Str = embed "../demo/space.json"
 const demo_drawing: Str = embed "../demo/coasters.json"
 const demo_receipt: Str = embed "../demo/coasters.txt"
 
@@ -10,7 +10,7 @@ fn with_demo(scene: fn()) {
   scenarios.run(
     main,
     autostart: false,
-    files: [("space", demo_space), ("coasters", demo_drawing)],
+    files: [("space", demo_space_json), ("coasters", demo_drawing)],
     scene,
   )
 }
@@ -27,8 +27,7 @@ test "the demo prints an itemized quote" with scenarios {
 }
 
 test "--json prints the library's quote" with scenarios {
-  expected =
-    laser.quote(json.decode<Space>(demo_space), json.decode<Drawing>(demo_drawing), "acrylic-6mm")
+  expected = laser.quote(demo_space(), json.decode<Drawing>(demo_drawing), "acrylic-6mm")
   with_demo(() => {
     expect json.try_decode<laser.Quote>(run_command("space coasters acrylic-6mm --json").stdout)
       == expected
@@ -77,7 +76,7 @@ test "each refusal says why" with scenarios {
 test "a space's number with too many places is refused, and not rounded" with scenarios {
   (exact, finer) = each(("0.50", "0.504"), (`"sheet_margin": 5`, `"sheet_margin": 5.0001`))
   with_demo(() => {
-    write_file("fine", demo_space.replace(exact, finer))
+    write_file("fine", demo_space_json.replace(exact, finer))
     expect run_command("fine coasters plywood-3mm").exit_code == 2
   })
 }
@@ -162,7 +161,7 @@ fn everywhere(number: Str, quotes: Str) -> Text {
 test "input that can't be used exits with 2" with scenarios {
   with_demo(() => {
     write_file("typo", `{"cuts": []}`)
-    write_file("stopped", demo_space.replace(`"speed": 15`, `"speed": 0`))
+    write_file("stopped", demo_space_json.replace(`"speed": 15`, `"speed": 0`))
     expect run_command("space lost plywood-3mm") == failure(2, `"lost": no such file or folder`)
     expect run_command("space typo plywood-3mm")
       == failure(2, "in the drawing: line 1: cuts isn't allowed here. Did you mean cut?")

@@ -1,7 +1,8 @@
 // Values that several modules' tests share.
+import json
 import math { tau }
-import ./drawings { Area }
-import ./geometry { Coordinate, Dimensions, Line, Mm, Outline, Point }
+import ./drawings { Area, CutLayer, Drawing }
+import ./geometry { Arc, Coordinate, Dimensions, Line, Mm, Outline, Point }
 import ./makerspace { CutSettings, EngraveSettings, Material, Space }
 
 pub fn line(x1: Coordinate, y1: Coordinate, x2: Coordinate, y2: Coordinate) -> Line {
@@ -15,6 +16,12 @@ pub fn rectangle(left: Mm, bottom: Mm, right: Mm, top: Mm) -> List<Line> {
     line(right, top, left, top),
     line(left, top, left, bottom),
   ]
+}
+
+pub fn one_line(setting: Str) -> CutLayer { CutLayer { setting, lines: [line(0, 0, 100, 0)] } }
+
+pub fn cuts(lines: [Line], arcs: [Arc] = [], setting: Str = "through") -> Drawing {
+  Drawing { cut: [CutLayer { setting, lines, arcs }] }
 }
 
 // An upright rectangle, with its lower left corner at (x, y).
@@ -57,8 +64,9 @@ pub fn touches(cut: Line, x: Int, y: Int) -> Bool {
   ax * by == ay * bx and ax * bx + ay * by <= 0
 }
 
-// Generated lines are on a small grid, so that they often overlap.
+// Generated lines and outlines are on a small grid, so that they often overlap.
 pub type Cell = Int where -2 <= it <= 2
+pub type Corners = [(Cell, Cell); 4]
 pub data GridLine { x1: Cell, y1: Cell, x2: Cell, y2: Cell }
 
 pub fn GridLine.scaled(self, unit: Mm) -> Line {
@@ -103,4 +111,10 @@ pub fn sample_space() -> Space {
     tube_wear_per_hour: 3.6,
     materials: Map.of_pairs([("plywood", plywood)]),
   }
+}
+
+pub const demo_space_json: Str = embed "../demo/space.json"
+
+pub fn demo_space() -> Space {
+  json.try_decode<Space>(demo_space_json) else panic("the demo's space is valid")
 }

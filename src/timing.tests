@@ -1,13 +1,11 @@
 import ./drawings { Area, CutLayer }
 import ./geometry { Point }
-import ./samples { line, rectangle, sample_space }
+import ./samples { line, one_line, rectangle, sample_space }
 
 fn estimate_of(drawing: Drawing) -> Estimate {
   bounds = drawing.bounds() else panic("the drawing is empty")
   estimate(sample_space(), sample_space().materials["plywood"], drawing, bounds)
 }
-
-fn one_line(setting: Str) -> CutLayer { CutLayer { setting, lines: [line(0, 0, 100, 0)] } }
 
 test "a job's times are as worked out by hand" {
   area = Area {
