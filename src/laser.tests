@@ -1,4 +1,3 @@
-import math { pi }
 import ./billing { Seconds }
 import ./drawings { Area, CutLayer }
 import ./geometry { Angle, Arc, Dimensions, Length, Line, Mm, Outline, Point }
@@ -211,40 +210,13 @@ test "an area that burns anything counts with its whole outline" {
   expect found.seconds.engraving == 36.2
 }
 
-const square_outline = box(50, 50, 0, 0)
-
-test "a hole turns the beam off, and changes neither the time nor the sheet" {
-  middle = box(30, 30, 10, 10)
-  (area, full_power) = each(
-    (filled(square_outline, [middle]), Seconds(13.333)),
-    (filled(square_outline, [middle, middle]), Seconds(13.333)),
-    (filled(square_outline, [middle, box(20, 30, 30, 10)]), Seconds(10.833)),
-    (filled(square_outline, [box(60, 50, 40, 0)]), Seconds(16.667)),
-    (filled(square_outline, [box(110, 300, -100, -100)]), Seconds(16.667)),
-    (filled(square_outline, [box(10, 10, -100, 20)]), Seconds(20.833)),
-  )
-
-  (solid, found) = (engraved_in_demo([filled(square_outline)]), engraved_in_demo([area]))
-  expect found.seconds == Times { ..solid.seconds, engraving: 183.333, full_power }
-  expect found.sheet_used == Piece { width: 60, height: 60 }
-}
-
-test "a hole has to fit the bed, but not the sheet" {
-  wide = filled(square_outline, [box(660, 50, 40, 0)])
-  expect refusal_in_demo(Drawing { engrave: [wide] })
-    == "the drawing is 700 x 50 mm, but the bed is 600 x 400 mm"
-
-  large = Drawing { engrave: [filled(square_outline, [box(560, 400, 40, 0)])] }
-  expect in_demo(large, "acrylic-6mm").sheet_used == Piece { width: 60, height: 60 }
-}
-
 test "an area that its holes take out burns nothing" {
   outline = box(50, 50, 60, 0)
   [a, b, c, d] = outline else panic("it has four corners")
   blank = each(filled(outline, [outline]), filled(outline, [[a, b, c], [c, d, a]]))
   expect engraved_in_demo([blank]) fails :nothing_to_do
 
-  square = filled(square_outline)
+  square = filled(box(50, 50, 0, 0))
   expect engraved_in_demo([square, blank]) == engraved_in_demo([square])
 }
 
@@ -299,11 +271,6 @@ test "a shared slanted edge is charged once, though its ends have two decimal pl
   found = in_demo(cuts([line(0, 0, 95.63, 29.24), line(9.56, 2.92, 86.07, 26.31)]))
   expect found.cut_length == CutLengths { drawn: 180.006, charged: 100 }
   expect found.seconds.cutting == 6.667
-}
-
-test "a ring that's drawn to three decimal places, and again to two, is charged once" {
-  found = in_demo(cuts(ring(20.0, 1000) + ring(20.0, 1000, places: 2)))
-  expect 124.41 <= found.cut_length.charged <= 126.92
 }
 
 const frame = rectangle(-50, -50, 50, 50)
@@ -377,78 +344,6 @@ test "moving cuts that are nearly in line doesn't change their quote" (
   lines = frame + near.map(each => each.along(20, Mm(7.501) * rise))
   origin = Point(Mm.units(30_001 * Int(x)), Mm.units(30_001 * Int(y)))
   expect in_sample(cuts(moved(lines, origin))) == in_sample(cuts(lines))
-}
-
-test "a ring that's drawn again a micron to the side takes no longer" {
-  path = ring(100.0, 60)
-  (once, twice) =
-    (scored_on_large_bed(path), scored_on_large_bed(path + moved(path, Point(0.001, 0))))
-  expect (twice.seconds.total - once.seconds.total).abs() <= 0.002
-}
-
-type Sides = Int where 30 <= it <= 400
-type SideMicrons = Int where 100 <= it <= 20_000
-
-fn radius_for(sides: Sides, side: F64) -> F64 { side / 2.0 / (pi / F64(sides)).sin() }
-
-test "a curve pays for its length and its time, drawn once or again with other rounding" (
-  sides: Sides,
-  microns: SideMicrons,
-  start: u8,
-) {
-  side = each(0.1, F64(microns) / 1000.0)
-  radius = radius_for(sides, side)
-  (fine, coarse) = (ring(radius, sides, 3, F64(start)), ring(radius, sides, 2, F64(start)))
-  found = scored_on_large_bed(each(fine, coarse, fine + coarse))
-  expect 0.99 <= F64(found.cut_length.charged) / (side * F64(sides)) <= 1.01
-  expect F64(found.seconds.cornering)
-    <= F64(scored_on_large_bed(coarse).seconds.cornering) * 1.1 + 0.005
-}
-
-test "copies of a ring whose lines are about 10 mm long aren't slowed at their seams" {
-  radius = radius_for(351, 9.999)
-  expect scored_on_large_bed(
-    ring(radius, 351, 3, 3.0) + ring(radius, 351, 2, 3.0)
-  ).seconds.cornering == 0.05
-}
-
-test "a fine curve pays for its length, though its copy starts a little further round" {
-  found = scored_on_large_bed(ring(2.0, 125) + ring(2.0, 125, start: 0.025))
-  expect 12.44 <= found.cut_length.charged <= 12.69
-}
-
-test "a fine curve pays for its length and its time, wherever its copy's corners are" (
-  sides: Sides,
-  microns_round: u8,
-  places: Places,
-  aside: (Cell, Cell),
-) {
-  radius = radius_for(sides, 0.1)
-  again = moved(
-    ring(radius, sides, places, F64(microns_round) / 1000.0),
-    Point(Mm(0.002) * aside.0, Mm(0.002) * aside.1),
-  )
-
-  first = ring(radius, sides)
-  found = scored_on_large_bed(first + again)
-  expect 0.99 <= F64(found.cut_length.charged) / (0.1 * F64(sides)) <= 1.01
-
-  // Copies that meet exactly are joined into one path. That can leave a seam, and a stop of 0.05 s.
-  extra = F64(found.seconds.cornering) - F64(scored_on_large_bed(again).seconds.cornering) * 1.1
-  expect extra <= 0.005 or (extra <= 0.055 and (meets(first, again) or meets(again, first)))
-}
-
-fn meets(path: [Line], other: [Line]) -> Bool {
-  path.any(side => other.any(cut => touches(cut, side.from.x.units, side.from.y.units)))
-}
-
-test "copies of a fine curve that are joined by an exact overlap have one seam" {
-  radius = radius_for(100, 0.1)
-  found = scored_on_large_bed(
-    ring(radius, 100) + moved(ring(radius, 100, 2, 0.247), Point(0.004, -0.004))
-  )
-  expect 9.9 <= found.cut_length.charged <= 10.1
-  expect found.seconds.cornering <= 0.1
 }
 
 // Rounding can move the end of a cut this many microns, in x and in y.

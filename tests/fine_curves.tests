@@ -1,15 +1,16 @@
-// Whole quotes for curves that are drawn as short lines, in the demo's space.
+// Whole quotes for curves that are drawn as short lines: first those that cross or run together,
+// then those that are drawn twice, and then how their bends slow the head.
 import math { pi, tau }
 import vectors { vec2 }
-import ./billing { Seconds }
-import ./cutting
-import ./geometry { Arc, Degrees, Line, Mm, Point, Vector, direction }
-import ./laser { Quote }
-import ./makerspace { CutSettings, Space }
-import ./motion { Head, Move }
-import ./quoting { in_demo, scored_in_demo }
-import ./samples { Places, cuts, demo_space, moved, rectangle, ring, rounded, touches }
-import ./straight_cuts
+import /src/billing { Seconds }
+import /src/cutting
+import /src/geometry { Arc, Degrees, Line, Mm, Point, Vector, direction }
+import /src/laser { Quote }
+import /src/makerspace { CutSettings, Space }
+import /src/motion { Head, Move }
+import /src/quoting { in_demo, scored_in_demo, scored_on_large_bed }
+import /src/samples { Cell, Places, cuts, demo_space, moved, rectangle, ring, rounded, touches }
+import /src/straight_cuts
 
 fn path(corners: [Vector], places: Places = 3) -> List<Line> {
   points = corners.map(at => Point(rounded(at.x, places), rounded(at.y, places)))
@@ -140,6 +141,83 @@ test "two coarse rings share a side, though their corners are blunt" (heading: H
   second = curve(24, 2, t => direction(heading).scale(apart) + polar(20.0, start + tau * t))
   length = scored_in_demo(first + second).cut_length
   expect (length.drawn - length.charged - 5.221).abs() <= 0.02
+}
+
+test "a ring that's drawn to three decimal places, and again to two, is charged once" {
+  found = in_demo(cuts(ring(20.0, 1000) + ring(20.0, 1000, places: 2)))
+  expect 124.41 <= found.cut_length.charged <= 126.92
+}
+
+test "a ring that's drawn again a micron to the side takes no longer" {
+  path = ring(100.0, 60)
+  (once, twice) =
+    (scored_on_large_bed(path), scored_on_large_bed(path + moved(path, Point(0.001, 0))))
+  expect (twice.seconds.total - once.seconds.total).abs() <= 0.002
+}
+
+type CopiedSides = Int where 30 <= it <= 400
+type SideMicrons = Int where 100 <= it <= 20_000
+
+fn radius_for(sides: CopiedSides, side: F64) -> F64 { side / 2.0 / (pi / F64(sides)).sin() }
+
+test "a curve pays for its length and its time, drawn once or again with other rounding" (
+  sides: CopiedSides,
+  microns: SideMicrons,
+  start: u8,
+) {
+  side = each(0.1, F64(microns) / 1000.0)
+  radius = radius_for(sides, side)
+  (fine, coarse) = (ring(radius, sides, 3, F64(start)), ring(radius, sides, 2, F64(start)))
+  found = scored_on_large_bed(each(fine, coarse, fine + coarse))
+  expect 0.99 <= F64(found.cut_length.charged) / (side * F64(sides)) <= 1.01
+  expect F64(found.seconds.cornering)
+    <= F64(scored_on_large_bed(coarse).seconds.cornering) * 1.1 + 0.005
+}
+
+test "copies of a ring whose lines are about 10 mm long aren't slowed at their seams" {
+  radius = radius_for(351, 9.999)
+  expect scored_on_large_bed(
+    ring(radius, 351, 3, 3.0) + ring(radius, 351, 2, 3.0)
+  ).seconds.cornering == 0.05
+}
+
+test "a fine curve pays for its length, though its copy starts a little further round" {
+  found = scored_on_large_bed(ring(2.0, 125) + ring(2.0, 125, start: 0.025))
+  expect 12.44 <= found.cut_length.charged <= 12.69
+}
+
+test "a fine curve pays for its length and its time, wherever its copy's corners are" (
+  sides: CopiedSides,
+  microns_round: u8,
+  places: Places,
+  aside: (Cell, Cell),
+) {
+  radius = radius_for(sides, 0.1)
+  again = moved(
+    ring(radius, sides, places, F64(microns_round) / 1000.0),
+    Point(Mm(0.002) * aside.0, Mm(0.002) * aside.1),
+  )
+
+  first = ring(radius, sides)
+  found = scored_on_large_bed(first + again)
+  expect 0.99 <= F64(found.cut_length.charged) / (0.1 * F64(sides)) <= 1.01
+
+  // Copies that meet exactly are joined into one path. That can leave a seam, and a stop of 0.05 s.
+  extra = F64(found.seconds.cornering) - F64(scored_on_large_bed(again).seconds.cornering) * 1.1
+  expect extra <= 0.005 or (extra <= 0.055 and (meets(first, again) or meets(again, first)))
+}
+
+fn meets(path: [Line], other: [Line]) -> Bool {
+  path.any(side => other.any(cut => touches(cut, side.from.x.units, side.from.y.units)))
+}
+
+test "copies of a fine curve that are joined by an exact overlap have one seam" {
+  radius = radius_for(100, 0.1)
+  found = scored_on_large_bed(
+    ring(radius, 100) + moved(ring(radius, 100, 2, 0.247), Point(0.004, -0.004))
+  )
+  expect 9.9 <= found.cut_length.charged <= 10.1
+  expect found.seconds.cornering <= 0.1
 }
 
 const short_curve =

@@ -1,12 +1,13 @@
-// Whole quotes for engraved lettering and logos, in the demo's space.
+// Whole quotes for engraved areas, with their patches and holes, in the demo's space.
 import random
-import ./billing { Cost, Seconds }
-import ./drawings { Area, Drawing }
-import ./geometry { Mm, Outline, Point }
-import ./laser { Quote }
-import ./quoting { engraved_in_demo }
-import ./samples { Cell, Corners, box, filled, moved_point }
-import ./timing { Engraved }
+import /src/billing { Cost, Seconds }
+import /src/drawings { Area, Drawing }
+import /src/geometry { Mm, Outline, Point }
+import /src/laser { Quote }
+import /src/quoting { engraved_in_demo, in_demo, refusal_in_demo }
+import /src/samples { Cell, Corners, box, filled, moved_point }
+import /src/sheet { Piece }
+import /src/timing { Engraved, Times }
 
 fn Quote.beam_times(self) -> (Seconds, Seconds) { (@seconds.engraving, @seconds.full_power) }
 
@@ -57,6 +58,31 @@ test "an overlap is charged once for each of its settings" {
   staggered = engraved_in_demo([square, filled(box(50, 50, 25, 25))])
   expect staggered.engraved == Engraved { patches: 1, rows: 750 }
   expect staggered.beam_times() == (295.833, 36.458)
+}
+
+test "a hole turns the beam off, and changes neither the time nor the sheet" {
+  middle = box(30, 30, 10, 10)
+  (area, full_power) = each(
+    (filled(square.outline, [middle]), Seconds(13.333)),
+    (filled(square.outline, [middle, middle]), Seconds(13.333)),
+    (filled(square.outline, [middle, box(20, 30, 30, 10)]), Seconds(10.833)),
+    (filled(square.outline, [box(60, 50, 40, 0)]), Seconds(16.667)),
+    (filled(square.outline, [box(110, 300, -100, -100)]), Seconds(16.667)),
+    (filled(square.outline, [box(10, 10, -100, 20)]), Seconds(20.833)),
+  )
+
+  (solid, found) = (engraved_in_demo([square]), engraved_in_demo([area]))
+  expect found.seconds == Times { ..solid.seconds, engraving: 183.333, full_power }
+  expect found.sheet_used == Piece { width: 60, height: 60 }
+}
+
+test "a hole has to fit the bed, but not the sheet" {
+  wide = filled(square.outline, [box(660, 50, 40, 0)])
+  expect refusal_in_demo(Drawing { engrave: [wide] })
+    == "the drawing is 700 x 50 mm, but the bed is 600 x 400 mm"
+
+  large = Drawing { engrave: [filled(square.outline, [box(560, 400, 40, 0)])] }
+  expect in_demo(large, "acrylic-6mm").sheet_used == Piece { width: 60, height: 60 }
 }
 
 test "another area may fill part of a hole" {

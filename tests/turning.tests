@@ -1,15 +1,15 @@
 // Whole quotes for jobs that only fit the bed sideways, in the demo's space.
 import json
-import ./billing { Cost }
-import ./drawings { Area, CutLayer, Drawing }
-import ./geometry { Angle, Arc, Bounds, Degrees, Line, Mm, Outline, Point }
-import ./laser { Quote }
-import ./quoting { in_demo, refusal_in_demo }
-import ./samples {
+import /src/billing { Cost }
+import /src/drawings { Area, CutLayer, Drawing }
+import /src/geometry { Angle, Arc, Bounds, Degrees, Line, Mm, Outline, Point }
+import /src/laser { Quote }
+import /src/quoting { in_demo, refusal_in_demo }
+import /src/samples {
   Cell, Corners, GridLine, box, cuts, demo_space, filled, line, moved_point, rectangle,
 }
-import ./sheet { Piece }
-import ./timing { Engraved }
+import /src/sheet { Piece }
+import /src/timing { Engraved }
 
 fn panel(width: Mm, height: Mm) -> Drawing { cuts(rectangle(0, 0, width, height)) }
 
