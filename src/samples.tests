@@ -18,6 +18,9 @@ pub fn rectangle(left: Mm, bottom: Mm, right: Mm, top: Mm) -> List<Line> {
   ]
 }
 
+// This makes sure that a generated job has something to cut.
+pub const frame = rectangle(-50, -50, 50, 50)
+
 pub fn one_line(setting: Str) -> CutLayer { CutLayer { setting, lines: [line(0, 0, 100, 0)] } }
 
 pub fn cuts(lines: [Line], arcs: [Arc] = [], setting: Str = "through") -> Drawing {
