@@ -1,8 +1,9 @@
 // A quote by hand, the refusals, and what holds of any job. Other whole quotes are in tests/.
+import ./billing { Seconds }
 import ./drawings { Area, CutLayer }
 import ./geometry { Angle, Arc, Dimensions, Line, Mm, Point }
 import ./makerspace { Acceleration, CutSettings, Price, Speed }
-import ./quoting { in_sample }
+import ./quoting { in_demo, in_sample, scored_in_demo }
 import ./samples { Cell, GridLine, cuts, frame, line, moved, moved_point, rectangle, sample_space }
 
 test "a rectangle's quote is as worked out by hand" {
@@ -51,9 +52,21 @@ test "a drawing as wide as the bed is quoted, and so is a shallow arc of a huge 
 
 expect in_sample(cuts(rectangle(0, 0, 350, 350))) fails :larger_than_sheet(_, _)
 
+test "a job is quoted as drawn, although its sheet overhangs the bed" {
+  found = in_demo(cuts(rectangle(0, 0, 290, 400)), "acrylic-6mm")
+  expect not found.turned
+  expect found.sheet_used == Piece { width: 300, height: 410 }
+  expect (found.cost.sheet, found.cost.total) == (16.4, 19.66)
+}
+
 test "a whole circle's start is ignored" (start: Angle) {
   circle = Arc { center: Point(0, 0), radius: 100 }
   expect in_sample(cuts([], [Arc { ..circle, start }])) == in_sample(cuts([], [circle]))
+}
+
+test "the head stops at a gap of over 0.02 mm, but not at a smaller one" {
+  (start, cornering) = each((Mm(50.019), Seconds(0.033)), (Mm(50.021), Seconds(0.067)))
+  expect scored_in_demo([line(0, 0, 50, 0), line(start, 0, 100, 0)]).seconds.cornering == cornering
 }
 
 test "a setting that the material doesn't have gets no quote" {

@@ -131,6 +131,14 @@ test "the limits apply to the rounded drawing" with scenarios {
   })
 }
 
+test "a job that would take over 30 years exits with 1" with scenarios {
+  with_demo(() => {
+    write_file("space", demo_space_json.replace(`"speed": 15`, `"speed": 0.001, "passes": 2500`))
+    expect run_on(path(["0, 0", "100, 0", "100, 100", "0, 100", "0, 0"]))
+      == failure(1, "no quote: the job would take over 30 years")
+  })
+}
+
 // In hundred thousandths.
 type Fine = Int where -400 <= it <= 400
 
@@ -168,6 +176,15 @@ test "input that can't be used exits with 2" with scenarios {
     expect run_command("space coasters plywood-3mm --free-minutes -1")
       == failure(2, "--free-minutes must be at least 0 (see --help)")
     expect run_command("stopped coasters plywood-3mm").exit_code == 2
+  })
+}
+
+test "a receipt that can't be written exits with 3" with scenarios {
+  with_demo(() => {
+    Stdout.write_unbuffered.answer_next(:failed(:full))
+    found = run_command("space coasters plywood-3mm")
+    expect found.exit_code == 3
+    expect found.stderr.starts_with("laser-quote: output was lost:")
   })
 }
 

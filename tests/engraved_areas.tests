@@ -5,7 +5,7 @@ import /src/drawings { Area, Drawing }
 import /src/geometry { Mm, Outline, Point }
 import /src/laser { Quote }
 import /src/quoting { engraved_in_demo, in_demo, refusal_in_demo }
-import /src/samples { Cell, Corners, box, filled, moved_point }
+import /src/samples { Cell, Corners, box, demo_space, filled, moved_point }
 import /src/sheet { Piece }
 import /src/timing { Engraved, Times }
 
@@ -123,6 +123,26 @@ test "an area that burns nothing links no others, but one that only its patch's 
   linked = engraved_in_demo(apart + [filled(sliver)])
   expect linked.engraved == Engraved { patches: 1, rows: 500 }
   expect linked.seconds.full_power == engraved_in_demo(apart).seconds.full_power
+}
+
+test "a patch's rows can miss thin areas, so that linking them lowers the price" {
+  bars = List.filled_by(100, n => filled(box(500, 0.04, 0, Mm(n))))
+  apart = engraved_in_demo(bars)
+  expect apart.engraved == Engraved { patches: 100, rows: 100 }
+  expect (apart.seconds.full_power, apart.cost.total) == (41.667, 5.4)
+
+  linked = engraved_in_demo(bars + [filled(box(1, 100, 0, 0))])
+  expect linked.engraved == Engraved { patches: 1, rows: 1000 }
+  expect (linked.seconds.full_power, linked.cost.total) == (0.833, 3.88)
+}
+
+test "a row waits for the step to the next, if that's slower than turning round" {
+  var space = demo_space()
+  edit fill = space.materials["plywood-3mm"].engrave["fill"]
+  fill.speed = 30
+  fill.line_spacing = 1
+  found = laser.quote(space, Drawing { engrave: [filled(box(10, 10, 0, 0))] }, "plywood-3mm")
+  expect (found.engraved.rows, found.seconds.engraving) == (10, 3.698)
 }
 
 type Setting = fill | logo | dark

@@ -6,7 +6,7 @@ import /src/billing { Seconds }
 import /src/cutting
 import /src/geometry { Arc, Degrees, Line, Mm, Point, Vector, direction }
 import /src/laser { Quote }
-import /src/makerspace { CutSettings, Space }
+import /src/makerspace { CutSettings, Money, Space }
 import /src/motion { Head, Move }
 import /src/quoting { in_demo, scored_in_demo, scored_on_large_bed }
 import /src/samples { Cell, Places, cuts, demo_space, moved, rectangle, ring, rounded, touches }
@@ -141,6 +141,30 @@ test "two coarse rings share a side, though their corners are blunt" (heading: H
   second = curve(24, 2, t => direction(heading).scale(apart) + polar(20.0, start + tau * t))
   length = scored_in_demo(first + second).cut_length
   expect (length.drawn - length.charged - 5.221).abs() <= 0.02
+}
+
+// A square of 12 mm. Its corners have a radius of 2, and are each drawn as six lines.
+fn tag() -> List<Line> {
+  centers = [vec2(10.0, 10.0), vec2(2.0, 10.0), vec2(2.0, 2.0), vec2(10.0, 2.0)]
+  var corners = List<Vector>()
+  for quarter, center in centers {
+    for n in 0..=6 {
+      corners.push(center + direction(Degrees(90 * quarter + 15 * n)).scale(2.0))
+    }
+  }
+
+  path(corners + [corners[0]])
+}
+
+test "a side under 10 mm between rounded corners is only shared if it coincides" {
+  (pitch, total) = each((Mm(12), Money(2.71)), (Mm(12.001), Money(3.77)))
+  places = List.filled_by(100, n => Point(pitch * (n / 10), pitch * (n % 10)))
+  expect in_demo(cuts(places.flat_map(place => moved(tag(), place)))).cost.total == total
+}
+
+test "a circle that's drawn as an arc, and again as lines, is charged twice" {
+  found = in_demo(cuts(ring(150.0, 1000), [Arc { center: Point(0, 0), radius: 150 }]))
+  expect (found.cut_length.charged, found.cost.total) == (1884.954, 4.8)
 }
 
 test "a ring that's drawn to three decimal places, and again to two, is charged once" {
