@@ -1,5 +1,4 @@
 // Turns a job's time and share of a sheet into money. Nothing here uses floats.
-import json { Json }
 import ./makerspace { Money, Price, Space }
 
 pub type Seconds = Decimal(3)
@@ -12,7 +11,7 @@ pub type Allowance = Int where it >= 0
 
 pub data Minutes { job: Int, free: Int, paid: Int, free_left: Int }
 pub data Cost { machine_time: Money, sheet: Money, tube_wear: Money, total: Money }
-pub data Bill is Json { minutes: Minutes, cost: Cost }
+pub data Bill { minutes: Minutes, cost: Cost }
 
 // What a job uses up. The beam's time is weighted by its power.
 pub data Usage { time: JobSeconds, full_power_time: JobSeconds, sheet_cost: Price }

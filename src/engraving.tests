@@ -1,5 +1,5 @@
 import ./geometry { Point }
-import ./samples { Cell, Corners, sample_space }
+import ./samples { Cell, Corners, sample_space, vector_to }
 
 // At this speed, turning round at the end of a row takes 0.2 s.
 const fill = EngraveSettings { speed: 100, power: 50, line_spacing: 0.1 }
@@ -31,7 +31,7 @@ test "the head crosses a notch with the beam off" {
 
 test "a triangle's burning time follows its area" (corners: [(i8, i8); 3]) {
   outline = corners.map(((x, y)) => Point(geometry.Mm(x), geometry.Mm(y)))
-  [a, b, c] = outline.map(point => point.vector()) else panic("it has three corners")
+  [a, b, c] = outline.map(vector_to) else panic("it has three corners")
   area = (b - a).cross(c - a).abs() / 2.0
   expect (times(outline).1 - area / 10.0).abs() < 0.001
 }
@@ -40,7 +40,7 @@ test "a triangle's burning time follows its area" (corners: [(i8, i8); 3]) {
 fn is_inside(outline: Outline, x: F64, y: F64) -> Bool {
   var is_odd = false
   for at, corner in outline {
-    (a, b) = (corner.vector(), outline[(at + 1) % outline.size].vector())
+    (a, b) = (vector_to(corner), vector_to(outline[(at + 1) % outline.size]))
     if (a.y > y) != (b.y > y) and x < a.x + (b.x - a.x) * (y - a.y) / (b.y - a.y) {
       is_odd = not is_odd
     }
@@ -80,7 +80,7 @@ fn outline_of(corners: Corners) -> Outline {
 fn xs_at(outline: Outline, y: F64) -> List<F64> {
   var xs = List<F64>()
   for at, corner in outline {
-    (a, b) = (corner.vector(), outline[(at + 1) % outline.size].vector())
+    (a, b) = (vector_to(corner), vector_to(outline[(at + 1) % outline.size]))
     if (a.y > y) != (b.y > y) { xs.push(a.x + (b.x - a.x) * (y - a.y) / (b.y - a.y)) }
   }
 

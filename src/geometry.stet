@@ -47,8 +47,6 @@ pub Point is StandIn {
 
 pub fn Point.new(x: Coordinate, y: Coordinate) -> Point { Point { x, y } }
 
-pub fn Point.vector(self) -> Vector { vec2(F64(@x), F64(@y)) }
-
 pub fn Point.bounds(self) -> Bounds { Bounds { left: @x, bottom: @y, right: @x, top: @y } }
 
 // Each `turned` is a quarter turn about (0, 0), from the x axis toward the y axis.

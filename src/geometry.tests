@@ -1,10 +1,11 @@
 import math { pi }
+import ./samples { vector_to }
 
 expect Line { from: Point(1, 1), to: Point(4, -3) }.length() == 5.0
 expect Arc { center: Point(0, 0), radius: 10, sweep: -90 }.length().is_near(5.0 * pi, 1e-9)
 
 test "a line's length is the distance between its ends" (cut: Line) {
-  expect (cut.length() - (cut.to.vector() - cut.from.vector()).length()).abs() < 1e-6
+  expect (cut.length() - (vector_to(cut.to) - vector_to(cut.from)).length()).abs() < 1e-6
 }
 
 test "an arc's bounds hold just the part that's drawn" {
@@ -47,7 +48,7 @@ test "half a micron of an arc's reach is rounded toward its center, on every sid
 
 fn point_along(arc: Arc, share: F64) -> Vector {
   radians = (F64(arc.start) + F64(arc.sweep) * share).to_radians()
-  arc.center.vector() + vec2(radians.cos(), radians.sin()).scale(F64(arc.radius))
+  vector_to(arc.center) + vec2(radians.cos(), radians.sin()).scale(F64(arc.radius))
 }
 
 test "bounds fit a room of exactly their size, wherever they are" {

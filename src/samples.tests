@@ -1,8 +1,9 @@
 // Values that several modules' tests share.
 import json
 import math { tau }
+import vectors { vec2 }
 import ./drawings { Area, CutLayer, Drawing }
-import ./geometry { Arc, Coordinate, Dimensions, Line, Mm, Outline, Point }
+import ./geometry { Arc, Coordinate, Dimensions, Line, Mm, Outline, Point, Vector }
 import ./makerspace { CutSettings, EngraveSettings, Material, Space }
 
 pub fn line(x1: Coordinate, y1: Coordinate, x2: Coordinate, y2: Coordinate) -> Line {
@@ -51,6 +52,8 @@ pub fn ring(radius: F64, sides: Int, places: Places = 3, start: F64 = 0.0) -> Li
 
   List.filled_by(sides, n => Line { from: corners[n], to: corners[(n + 1) % sides] })
 }
+
+pub fn vector_to(point: Point) -> Vector { vec2(F64(point.x), F64(point.y)) }
 
 pub fn moved_point(point: Point, offset: Point) -> Point {
   Point(point.x + offset.x, point.y + offset.y)

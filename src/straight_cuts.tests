@@ -1,5 +1,5 @@
 import ./geometry { Angle, direction }
-import ./samples { GridLine, Places, line, rectangle, rounded, touches }
+import ./samples { GridLine, Places, line, rectangle, rounded, touches, vector_to }
 
 test "lines that overlap or touch become one, whichever way they were drawn" {
   expect merge([line(0, 0, 10, 0), line(15, 0, 5, 0)]) == [line(0, 0, 15, 0)]
@@ -76,7 +76,7 @@ fn expect_each_stretch_once(angle: Angle, unit: F64, marks: [(Mark, Mark, Places
     middle = unit * (F64(mark) + 0.5)
     times_drawn = marks.count(((from, to, _)) => min(from, to) <= mark < max(from, to))
     times_cut = merged.count(cut => {
-      (cut.from.vector().dot(heading) < middle) != (cut.to.vector().dot(heading) < middle)
+      (vector_to(cut.from).dot(heading) < middle) != (vector_to(cut.to).dot(heading) < middle)
     })
 
     expect times_cut == min(times_drawn, 1)
