@@ -26,7 +26,7 @@ pub fn estimate(
   lines: [Line],
   arcs: [Arc],
   settings: CutSettings,
-  drawing: Bounds,
+  job_bounds: Bounds,
 ) -> Estimate {
   claim identical(result.length, total_length(lines, arcs))
   claim identical(result.cutting, result.length / F64(settings.speed) * F64(settings.passes))
@@ -39,8 +39,8 @@ pub fn estimate(
     )
   }
 
-  straight = lines.map(line => line_stroke(line, drawing))
-  unordered = straight + arcs.map(arc => arc_stroke(arc, drawing))
+  straight = lines.map(line => line_stroke(line, job_bounds))
+  unordered = straight + arcs.map(arc => arc_stroke(arc, job_bounds))
   prove identical(
     lengths(unordered),
     lines.map(line => line.length()) + arcs.map(arc => arc.length()),
@@ -141,8 +141,9 @@ fn route(strokes: [Stroke], lines: [Line], from: Vector) -> List<Stroke> {
 
 spec fn lengths(strokes: [Stroke]) -> [F64] { strokes.map(stroke => stroke.length) }
 
-fn line_stroke(line: Line, drawing: Bounds) -> Stroke {
-  (from, to) = (drawing.locate(line.from.x, line.from.y), drawing.locate(line.to.x, line.to.y))
+fn line_stroke(line: Line, job_bounds: Bounds) -> Stroke {
+  (from, to) =
+    (job_bounds.locate(line.from.x, line.from.y), job_bounds.locate(line.to.x, line.to.y))
   heading = (to - from).normalize_or_zero()
   Stroke {
     start: Tip { position: from, heading },
@@ -151,8 +152,8 @@ fn line_stroke(line: Line, drawing: Bounds) -> Stroke {
   }
 }
 
-fn arc_stroke(arc: Arc, drawing: Bounds) -> Stroke {
-  center = drawing.locate(arc.center.x, arc.center.y)
+fn arc_stroke(arc: Arc, job_bounds: Bounds) -> Stroke {
+  center = job_bounds.locate(arc.center.x, arc.center.y)
   Stroke {
     start: arc_tip(arc, center, direction(arc.start)),
     end: arc_tip(arc, center, direction(arc.start + arc.sweep)),

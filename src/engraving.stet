@@ -25,16 +25,16 @@ type Row { scaled_y: Int, scale: Int }
 type Sweeps { swept: i128 = 0, burned: i128 = 0 }
 
 // The head works from the patch's lower left to its upper right. Travel is added to its own time.
-pub fn estimate(edit head: Head, patch: Patch, drawing: Bounds) -> Estimate {
-  Patch { settings, bounds: area, shapes } = patch
+pub fn estimate(edit head: Head, patch: Patch, job_bounds: Bounds) -> Estimate {
+  Patch { settings, bounds, shapes } = patch
   head.visit(
-    drawing.locate(area.left, area.bottom),
-    drawing.locate(area.right, area.top),
+    job_bounds.locate(bounds.left, bounds.bottom),
+    job_bounds.locate(bounds.right, bounds.top),
     settings.passes,
   )
 
-  rows = row_count(area, settings.line_spacing)
-  sweeps = sweep(shapes, area, rows)
+  rows = row_count(bounds, settings.line_spacing)
+  sweeps = sweep(shapes, bounds, rows)
   (speed, passes) = (F64(settings.speed), F64(settings.passes))
 
   // To burn evenly, the head speeds up and stops outside the patch. It steps to the next row
@@ -51,9 +51,9 @@ pub fn estimate(edit head: Head, patch: Patch, drawing: Bounds) -> Estimate {
 pub fn burns_anything(shape: Shape, line_spacing: Length) -> Bool {
   claim result == burns(shape, line_spacing)
 
-  area = outline_bounds(shape.outline)
-  proof bounds_are_the_extremes(shape.outline, area)
-  sweep([shape], area, row_count(area, line_spacing), stops_at_first_burn: true).burned > 0
+  bounds = outline_bounds(shape.outline)
+  proof bounds_are_the_extremes(shape.outline, bounds)
+  sweep([shape], bounds, row_count(bounds, line_spacing), stops_at_first_burn: true).burned > 0
 }
 
 // Whether the middle of any of the shape's own rows passes through what it covers.
@@ -146,38 +146,38 @@ spec fn sides(outline: [Point]) -> [Edge] {
   })
 }
 
-fn row_count(area: Bounds, line_spacing: Length) -> Int {
-  area.height().units.ceil_div(line_spacing.units)
+fn row_count(bounds: Bounds, line_spacing: Length) -> Int {
+  bounds.height().units.ceil_div(line_spacing.units)
 }
 
 fn to_mm(nanometers: i128) -> F64 { F64(nanometers) / 1e6 }
 
 // Measures a sweep along the middle of each row, from the first outline that it meets to the last.
-fn sweep(shapes: [Shape], area: Bounds, rows: Int, stops_at_first_burn: Bool = false) -> Sweeps {
-  spec bottom = area.bottom.units
-  spec top = area.top.units
+fn sweep(shapes: [Shape], bounds: Bounds, rows: Int, stops_at_first_burn: Bool = false) -> Sweeps {
+  spec bottom = bounds.bottom.units
+  spec top = bounds.top.units
 
   claim (result.burned > 0) == burns_in_first(rows, shapes, bottom, top, rows)
   claim stops_at_first_burn or result.burned == covered_in_first(rows, shapes, bottom, top, rows)
 
   var scan = Scan(shapes), sweeps = Sweeps {}
-  var laser = Beam(shapes.map(shape => shape.holes.size))
+  var row_beam = Beam(shapes.map(shape => shape.holes.size))
   for number in 0..rows {
-    invariant are_edges_of(scan.lowest_first, shapes) and laser.is_outside()
+    invariant are_edges_of(scan.lowest_first, shapes) and row_beam.is_outside()
     invariant scan.is_ready_for(middle(bottom, top, rows, number), 2 * rows)
     invariant 0 <= sweeps.burned
       and sweeps.burned == covered_in_first(number, shapes, bottom, top, rows)
     invariant (sweeps.burned > 0) == burns_in_first(number, shapes, bottom, top, rows)
 
     row = Row {
-      scaled_y: area.bottom.units * 2 * rows + area.height().units * (2 * number + 1),
+      scaled_y: bounds.bottom.units * 2 * rows + bounds.height().units * (2 * number + 1),
       scale: 2 * rows,
     }
 
     crossings = scan.rise_to(row)
     proof beam_is_on_where_covered(crossings, scan.lowest_first, shapes, row.scaled_y, row.scale)
     sweeps.swept += swept_length(crossings)
-    sweeps.burned += laser.sweep(crossings)
+    sweeps.burned += row_beam.sweep(crossings)
     if stops_at_first_burn and sweeps.burned > 0 { break }
   }
 
@@ -235,14 +235,14 @@ fn border_edges(shapes: [Shape]) -> List<BorderEdge> {
   for at, shape in shapes {
     invariant are_edges_before(all, shapes, at, 0)
 
-    area = outline_bounds(shape.outline)
+    bounds = outline_bounds(shape.outline)
     for number in 0..shape.holes.size + 1 {
       invariant are_edges_before(all, shapes, at, number)
 
       outline = if number == 0 { shape.outline } else { shape.holes[number - 1] }
       border = Border { shape: at, number }
-      added = edges_within(area, outline, border)
-      proof one_more_border(all, added, shapes, area, border)
+      added = edges_within(bounds, outline, border)
+      proof one_more_border(all, added, shapes, bounds, border)
       all.append(added)
     }
   }
@@ -250,14 +250,14 @@ fn border_edges(shapes: [Shape]) -> List<BorderEdge> {
   all
 }
 
-fn edges_within(area: Bounds, outline: Outline, border: Border) -> List<BorderEdge> {
-  claim are_sides_within(result, area, outline, border)
+fn edges_within(bounds: Bounds, outline: Outline, border: Border) -> List<BorderEdge> {
+  claim are_sides_within(result, bounds, outline, border)
 
   edges(outline).map(edge => BorderEdge {
     edge,
     border,
-    bottom: max(edge.low.y.units, area.bottom.units),
-    top: min(edge.high.y.units, area.top.units),
+    bottom: max(edge.low.y.units, bounds.bottom.units),
+    top: min(edge.high.y.units, bounds.top.units),
   })
 }
 

@@ -79,11 +79,11 @@ fn bridges(lines: [Line], duplicated: [Int], kept: [Line]) -> List<Line> {
 
   if duplicated.is_empty() { return [] }
   ends = loose_ends(kept)
-  index = PointIndex(ends.map(cut => in_microns(cut.to)))
+  index = PointIndex(ends.map(cut => micron_position(cut.to)))
   var found = List<Line>()
   for id in duplicated {
     line = lines[id]
-    close = index.along(in_microns(line.from), in_microns(line.to), F64(2 * tolerance))
+    close = index.along(micron_position(line.from), micron_position(line.to), F64(2 * tolerance))
     gaps = gaps_between(close.map(at => ends[at]), line)
     proof pieces_run_near(gaps, line, lines)
     found.extend(gaps)
@@ -126,9 +126,11 @@ fn is_worth_closing(gap: Line, line: Line) -> Bool {
     and gap.length() > min(joining_distance, line.length() / 200.0)
 }
 
-fn in_microns(point: Point) -> Vector { vec2(F64(point.x.units), F64(point.y.units)) }
+fn micron_position(point: Point) -> Vector { vec2(F64(point.x.units), F64(point.y.units)) }
 
-fn middle(line: Line) -> Vector { (in_microns(line.from) + in_microns(line.to)).scale(0.5) }
+fn middle(line: Line) -> Vector {
+  (micron_position(line.from) + micron_position(line.to)).scale(0.5)
+}
 
 // Returns the ids of the lines that this one is compared with at its turn. If neither of two lines
 // is in a curve, they're compared at the longer one's turn.

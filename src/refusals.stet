@@ -14,8 +14,8 @@ pub Refusal is Shown {
   fn text(self) -> Text {
     match self {
       :unapproved_material(name) => "\"{name}\" isn't an approved material"
-      :larger_than_bed(drawing, bed) => too_large(drawing, "bed", bed)
-      :larger_than_sheet(drawing, sheet) => too_large(drawing, "sheet", sheet)
+      :larger_than_bed(bounds, bed) => too_large(bounds, "bed", bed)
+      :larger_than_sheet(bounds, sheet) => too_large(bounds, "sheet", sheet)
       :unknown_cut_setting(name) => "the material has no cut setting named \"{name}\""
       :unknown_engrave_setting(name) => "the material has no engrave setting named \"{name}\""
       :nothing_to_do => "the drawing has nothing to cut or engrave"
@@ -24,7 +24,7 @@ pub Refusal is Shown {
   }
 }
 
-fn too_large(drawing: Bounds, name: Str, room: Dimensions) -> Text {
-  drawn = size_text(drawing.width(), drawing.height())
+fn too_large(bounds: Bounds, name: Str, room: Dimensions) -> Text {
+  drawn = size_text(bounds.width(), bounds.height())
   "the drawing is {drawn}, but the {name} is {size_text(room.width, room.height)}"
 }

@@ -131,10 +131,10 @@ fn Pair.is_aligned(self, lines: [Line]) -> Bool { are_aligned(@a.line(lines), @b
 // Returns how many microns of one line are beside the other, and within the tolerance of it.
 fn Pair.length(self, lines: [Line]) -> F64 {
   (a, b) = (lines[@a.id], lines[@b.id])
-  reach = F64(tolerance) * microns(a)
+  reach = F64(tolerance) * micron_length(a)
   along = part_within(a.position_of(b.from), a.position_of(b.to), 0.0, F64(a.squared_length()))
   across = part_within(a.offset_of(b.from), a.offset_of(b.to), -reach, reach)
-  max(min(along.1, across.1) - max(along.0, across.0), 0.0) * microns(b)
+  max(min(along.1, across.1) - max(along.0, across.0), 0.0) * micron_length(b)
 }
 
 // Returns where a value enters and leaves a range, as shares of its way from `from` to `to`.
@@ -151,9 +151,9 @@ fn part_within(from: Int, to: Int, low: F64, high: F64) -> (F64, F64) {
 // In microns, to the line's nearest spot.
 fn distance(point: Point, line: Line) -> F64 {
   along = line.position_of(point)
-  if along < 0 { return microns(Line { from: line.from, to: point }) }
-  if along > line.squared_length() { return microns(Line { from: line.to, to: point }) }
-  F64(line.offset_of(point)).abs() / microns(line)
+  if along < 0 { return micron_length(Line { from: line.from, to: point }) }
+  if along > line.squared_length() { return micron_length(Line { from: line.to, to: point }) }
+  F64(line.offset_of(point)).abs() / micron_length(line)
 }
 
-fn microns(line: Line) -> F64 { F64(line.squared_length()).sqrt() }
+fn micron_length(line: Line) -> F64 { F64(line.squared_length()).sqrt() }

@@ -9,21 +9,21 @@ pub data Piece is Json { width: Side, height: Side }
 pub data Portion { piece: Piece, cost: Price }
 
 // The sheet is laid whichever way round uses less of it. Returns none if the drawing won't fit.
-pub fn portion(drawing: Bounds, material: Material, margin: Margin) -> Portion? {
-  claim (result is not none) == fits_either_way(drawing, material.sheet)
-  claim if result is some(used) { is_fair(used.cost, drawing, material, margin) }
+pub fn portion(bounds: Bounds, material: Material, margin: Margin) -> Portion? {
+  claim (result is not none) == fits_either_way(bounds, material.sheet)
+  claim if result is some(used) { is_fair(used.cost, bounds, material, margin) }
   claim if result is some(used) {
-    is_used_up(used.piece, drawing, material.sheet, margin)
+    is_used_up(used.piece, bounds, material.sheet, margin)
       and is_price_of(used.piece, used.cost, material)
   }
 
   sheet = material.sheet
-  upright = piece_of(sheet, drawing, margin)
-  turned = piece_of(Dimensions { width: sheet.height, height: sheet.width }, drawing, margin)
+  upright = piece_of(sheet, bounds, margin)
+  turned = piece_of(Dimensions { width: sheet.height, height: sheet.width }, bounds, margin)
   var piece = try (upright else turned)
   if turned is some(other) and other.area() < piece.area() { piece = other }
 
-  spec (width, height) = (drawing.width().units, drawing.height().units)
+  spec (width, height) = (bounds.width().units, bounds.height().units)
   spec price = material.sheet_price.units
   proof larger_costs_more(price, width, height, piece.width.units, piece.height.units)
   proof larger_costs_more(
@@ -38,17 +38,17 @@ pub fn portion(drawing: Bounds, material: Material, margin: Margin) -> Portion? 
   Portion { piece, cost }
 }
 
-pub spec fn fits_either_way(drawing: Bounds, sheet: Dimensions) -> Bool {
-  max(drawing.width(), drawing.height()) <= max(sheet.width, sheet.height)
-    and min(drawing.width(), drawing.height()) <= min(sheet.width, sheet.height)
+pub spec fn fits_either_way(bounds: Bounds, sheet: Dimensions) -> Bool {
+  max(bounds.width(), bounds.height()) <= max(sheet.width, sheet.height)
+    and min(bounds.width(), bounds.height()) <= min(sheet.width, sheet.height)
 }
 
 // The cost pays for the drawing's rectangle. It's never more than a sheet's price, and is less than
 // a cent over that of the rectangle with its margins.
-pub spec fn is_fair(cost: Money, drawing: Bounds, material: Material, margin: Mm) -> Bool {
+pub spec fn is_fair(cost: Money, bounds: Bounds, material: Material, margin: Mm) -> Bool {
   price = material.sheet_price.units
   whole = material.sheet.width.units * material.sheet.height.units
-  (width, height) = (drawing.width().units, drawing.height().units)
+  (width, height) = (bounds.width().units, bounds.height().units)
   with_margins = (width + 2 * margin.units) * (height + 2 * margin.units)
   cost.units <= price
     and cost.units * whole >= price * (width * height)
@@ -57,8 +57,8 @@ pub spec fn is_fair(cost: Money, drawing: Bounds, material: Material, margin: Mm
 
 // The piece is the drawing with its margins, as far as the sheet reaches. Laying the sheet the
 // other way round wouldn't use less.
-pub spec fn is_used_up(piece: Piece, drawing: Bounds, sheet: Dimensions, margin: Mm) -> Bool {
-  (width, height) = (drawing.width().units, drawing.height().units)
+pub spec fn is_used_up(piece: Piece, bounds: Bounds, sheet: Dimensions, margin: Mm) -> Bool {
+  (width, height) = (bounds.width().units, bounds.height().units)
   ways = [(sheet.width.units, sheet.height.units), (sheet.height.units, sheet.width.units)]
   (wider, higher) = (width + 2 * margin.units, height + 2 * margin.units)
   any (across, up) in ways {
@@ -82,11 +82,11 @@ pub spec fn is_price_of(piece: Piece, cost: Money, material: Material) -> Bool {
 }
 
 // The margins stop at the sheet's edges.
-fn piece_of(sheet: Dimensions, drawing: Bounds, margin: Margin) -> Piece? {
-  if not drawing.fits(sheet) { return none }
+fn piece_of(sheet: Dimensions, bounds: Bounds, margin: Margin) -> Piece? {
+  if not bounds.fits(sheet) { return none }
   Piece {
-    width: min(drawing.width() + margin * 2, sheet.width),
-    height: min(drawing.height() + margin * 2, sheet.height),
+    width: min(bounds.width() + margin * 2, sheet.width),
+    height: min(bounds.height() + margin * 2, sheet.height),
   }
 }
 

@@ -105,10 +105,12 @@ fn Tally.new(space: Space, material: Material, drawing: Drawing, bounds: Bounds)
   claim identical(result.charged_length, cut_length(merged))
   claim identical(result.cutting, cutting_time(merged))
 
-  sweeps = patches.of(drawing.engrave, material, space.acceleration)
-  cuts = batches.of(drawing, material)
   var tally = Tally { head: Head(space) }
-  for patch in sweeps { tally.engrave(patch, bounds) }
+  for patch in patches.of(drawing.engrave, material, space.acceleration) {
+    tally.engrave(patch, bounds)
+  }
+
+  cuts = batches.of(drawing, material)
   for at, batch in cuts {
     invariant identical(tally.charged_length, cut_length(cuts[..at]))
     invariant identical(tally.cutting, cutting_time(cuts[..at]))

@@ -1,17 +1,17 @@
 // Why the sweep burns just what the shapes cover.
 part of engraving
 
-spec fn has_heights_of(area: Bounds, outline: [Point]) -> Bool {
-  every corner in outline { area.bottom <= corner.y <= area.top }
-    and any corner in outline { corner.y == area.bottom }
-    and any corner in outline { corner.y == area.top }
+spec fn has_heights_of(bounds: Bounds, outline: [Point]) -> Bool {
+  every corner in outline { bounds.bottom <= corner.y <= bounds.top }
+    and any corner in outline { corner.y == bounds.bottom }
+    and any corner in outline { corner.y == bounds.top }
 }
 
-proof fn bounds_are_the_extremes(outline: [Point], area: Bounds) {
-  require has_heights_of(area, outline)
+proof fn bounds_are_the_extremes(outline: [Point], bounds: Bounds) {
+  require has_heights_of(bounds, outline)
 
-  claim outline.map(corner => corner.y.units).min() == area.bottom.units
-  claim outline.map(corner => corner.y.units).max() == area.top.units
+  claim outline.map(corner => corner.y.units).min() == bounds.bottom.units
+  claim outline.map(corner => corner.y.units).max() == bounds.top.units
 }
 
 pub proof fn order_of_holes_is_ignored(a: Shape, b: Shape, line_spacing: Mm) {
@@ -98,14 +98,14 @@ spec fn are_edges_of(all: [BorderEdge], shapes: [Shape]) -> Bool {
 
 spec fn are_sides_within(
   all: [BorderEdge],
-  area: Bounds,
+  bounds: Bounds,
   outline: [Point],
   border: Border,
 ) -> Bool {
   all.map(each => each.edge) == sides(outline) and every each in all {
     each.border == border
-      and each.bottom == max(each.edge.low.y.units, area.bottom.units)
-      and each.top == min(each.edge.high.y.units, area.top.units)
+      and each.bottom == max(each.edge.low.y.units, bounds.bottom.units)
+      and each.top == min(each.edge.high.y.units, bounds.top.units)
   }
 }
 
@@ -113,13 +113,13 @@ proof fn one_more_border(
   all: [BorderEdge],
   added: [BorderEdge],
   shapes: [Shape],
-  area: Bounds,
+  bounds: Bounds,
   border: Border,
 ) {
   require border.shape < shapes.size, border.number <= shapes[border.shape].holes.size
   require are_edges_before(all, shapes, border.shape, border.number)
-  require are_sides_within(added, area, border_of(shapes[border.shape], border.number), border)
-  require has_heights_of(area, shapes[border.shape].outline)
+  require are_sides_within(added, bounds, border_of(shapes[border.shape], border.number), border)
+  require has_heights_of(bounds, shapes[border.shape].outline)
 
   claim are_edges_before(all + added, shapes, border.shape, border.number + 1)
 
@@ -135,10 +135,10 @@ proof fn one_more_border(
           }
     }
   } by {
-    level_within_bounds(area, own.outline, scaled_y, scale)
+    level_within_bounds(bounds, own.outline, scaled_y, scale)
     sides_within_are_passed(
       added,
-      area,
+      bounds,
       border_of(own, border.number),
       border,
       shape,
@@ -150,16 +150,16 @@ proof fn one_more_border(
   }
 }
 
-proof fn level_within_bounds(area: Bounds, outline: [Point], scaled_y: Int, scale: Int) {
-  require scale > 0, has_heights_of(area, outline)
+proof fn level_within_bounds(bounds: Bounds, outline: [Point], scaled_y: Int, scale: Int) {
+  require scale > 0, has_heights_of(bounds, outline)
 
   claim is_level_with(outline, scaled_y, scale)
-    == (area.bottom.units * scale <= scaled_y < area.top.units * scale)
+    == (bounds.bottom.units * scale <= scaled_y < bounds.top.units * scale)
 }
 
 proof fn sides_within_are_passed(
   all: [BorderEdge],
-  area: Bounds,
+  bounds: Bounds,
   outline: [Point],
   border: Border,
   shape: Int,
@@ -169,9 +169,9 @@ proof fn sides_within_are_passed(
   scale: Int,
 ) {
   spec counts = border.is_named(shape, number)
-    and area.bottom.units * scale <= scaled_y < area.top.units * scale
+    and bounds.bottom.units * scale <= scaled_y < bounds.top.units * scale
 
-  require scale > 0, are_sides_within(all, area, outline, border)
+  require scale > 0, are_sides_within(all, bounds, outline, border)
 
   claim edges_passed(all, shape, number, x, scaled_y, scale)
     == if counts { sides_passed(outline, x, scaled_y, scale) } else { 0 }
