@@ -1,0 +1,34 @@
+// Finds which lines overlap, without comparing every pair.
+part of near_overlaps
+
+fn middle(line: Line) -> Vector {
+  (micron_position(line.from) + micron_position(line.to)).scale(0.5)
+}
+
+// Returns the ids of the lines that this one is compared with at its turn. If neither of two lines
+// is in a curve, they're compared at the longer one's turn.
+fn overlapping(edit runs: SharedRuns, middles: PointIndex, lines: [Line], id: Int) -> List<Int> {
+  line = lines[id]
+  close = nearby(middles, line)
+  straight = close.filter(other => {
+    if not is_in_line(lines[other], line) or runs.is_either_in_curve(id, other) { return false }
+    if other > id { not is_shorter(line, lines[other]) } else { is_shorter(lines[other], line) }
+  })
+
+  (straight + runs.duplicates_of(id, close)).sorted()
+}
+
+// If a shorter line overlaps this one, its middle is within half a length of this one's ends. The
+// search is wider than it has to be, so that its floats never decide anything.
+fn nearby(middles: PointIndex, line: Line) -> List<Int> {
+  run = vec2(F64(line.run()), F64(line.rise()))
+  middles.along(middle(line) - run, middle(line) + run, F64(2 * tolerance))
+}
+
+// Whether both ends of `line` are within the tolerance of the endless line through `longer`.
+fn is_in_line(line: Line, longer: Line) -> Bool {
+  [line.from, line.to].all(end => {
+    across = i128(longer.offset_of(end))
+    across * across <= i128(longer.squared_length()) * tolerance * tolerance
+  })
+}
