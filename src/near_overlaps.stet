@@ -1,6 +1,9 @@
 // Two cuts along one slanted line are seldom exactly in line once their ends have been rounded.
-// This removes those overlaps. It decides in whole microns, so the answer doesn't depend on where
-// the cuts are on the page.
+// This finds such overlaps, trims them away, and bridges the gaps that trimming left.
+//
+// Separate lines are compared exactly, in whole microns. Floats decide what's a curve, how far two
+// curves run together and which gaps to bridge. They start from exact differences between points,
+// so the answer still doesn't depend on where the cuts are on the page.
 part near_overlaps/finding, near_overlaps/trimming, near_overlaps/bridging, proofs/near_overlaps
 
 import math { pi }
@@ -11,7 +14,14 @@ import ./keeping_order
 import ./motion { joining_distance }
 import ./nearness { Fraction, Shadow, all_run_near, is_reached, passes_near, runs_near, spot_at }
 import ./point_index { PointIndex }
-import ./shared_runs { SharedRuns, tolerance }
+import ./shared_runs { SharedRuns }
+
+// In microns. Rounding to two decimal places can put the end of a cut up to 29 microns to the side
+// of a longer one that it overlaps. A laser's beam is some 100 microns wide.
+internal const tolerance = 30
+
+// In microns. An index is searched further than the tolerance, so that its rounding misses nothing.
+const search_reach = F64(2 * tolerance)
 
 // Returns the lines, less each part that runs along what's kept of an earlier one. A part that has
 // been dropped mustn't stand in for another, or a stack of close lines would shrink to one.
@@ -21,7 +31,7 @@ pub fn trim(drawn: [Line]) -> List<Line> {
   claim all_run_near(result, drawn, 30)
 
   lines = keeping_order.of(drawn.filter(line => line.from != line.to))
-  var middles = PointIndex(lines.map(middle)), runs = SharedRuns(lines)
+  var finder = Finder(lines)
   var pieces: List<List<Line>> = lines.map(line => [line])
   var kept = List<Line>()
   prove every i in 0..lines.size { accounts_for(pieces[i], lines[i], kept) } by {
@@ -35,8 +45,9 @@ pub fn trim(drawn: [Line]) -> List<Line> {
 
     if pieces[id].is_empty() { continue }
 
-    // Of two lines that overlap, the later gives way.
-    others = overlapping(edit runs, middles, lines, id)
+    // Of two lines that overlap, the later gives way. But they may only be found at the later one's
+    // turn, since a short line can come before a longer one. So this one may have yet to give way.
+    others = finder.overlapping(id)
     for other in others {
       if other >= id { continue }
       pieces[id] = left_over(pieces[id], line, pieces[other], lines[other])
@@ -49,17 +60,19 @@ pub fn trim(drawn: [Line]) -> List<Line> {
     proof kept_pieces_account(cuts, line, kept_before, kept)
 
     // A short line may still have to be found by a longer one.
-    if cuts.is_empty() or not is_short(line) { middles.remove(id) }
+    if cuts.is_empty() or not is_short(line) { finder.forget(id) }
+
+    // Later lines give way now, since they may not find this one at their own turns.
     for other in others {
       if other <= id { continue }
       pieces[other] = left_over(pieces[other], lines[other], cuts, line)
-      if pieces[other].is_empty() { middles.remove(other) }
+      if pieces[other].is_empty() { finder.forget(other) }
     }
   }
 
   prove every i in 0..lines.size { runs_near(lines[i], kept, 120) }
 
-  joined = kept + bridges(lines, runs.duplicated(), kept)
+  joined = kept + bridges(lines, finder.runs.duplicated(), kept)
   prove all_run_near(joined, lines, 30)
   joined
 }

@@ -3,15 +3,12 @@
 import ./geometry { Line, Point }
 import ./joints { Joints, Way, are_aligned }
 
-// In microns. Rounding to two decimal places can put the end of a cut up to 29 microns to the side
-// of a longer one that it overlaps. A laser's beam is some 100 microns wide.
-pub const tolerance = 30
-
 // In microns. Paths that stay together for this long are duplicates, however they part.
 const long_run = 10_000.0
 
 pub type SharedRuns {
   lines: [Line],
+  tolerance: F64,  // in microns, the furthest apart that paths are together
   joints: Joints,
   is_in_curve: List<Bool>,
   duplicates: List<List<Int>>,                 // those found so far, for each line
@@ -29,10 +26,10 @@ type Seam = apart | together | corner
 // The pairs that follow a first one, with a seam on both sides of each. `length` is in microns.
 type Stretch { pairs: List<Pair> = [], seams: List<Seam> = [], length: F64 = 0.0 }
 
-pub fn SharedRuns.new(lines: [Line]) -> SharedRuns {
+pub fn SharedRuns.new(lines: [Line], tolerance: F64) -> SharedRuns {
   joined = Joints(lines)
   is_in_curve = List.filled_by(lines.size, id => joined.is_in_curve(id))
-  SharedRuns { lines, joints: joined, is_in_curve, duplicates: lines.map(_ => []) }
+  SharedRuns { lines, tolerance, joints: joined, is_in_curve, duplicates: lines.map(_ => []) }
 }
 
 pub fn SharedRuns.is_either_in_curve(self, id: Int, other: Int) -> Bool {
@@ -46,7 +43,7 @@ pub fn SharedRuns.duplicates_of(edit self, id: Int, nearby: [Int]) -> List<Int> 
     if other == id or not @is_either_in_curve(id, other) { continue }
     b = Way { id: other, is_backward: @lines[id].dot(@lines[other]) < 0 }
     pair = Pair { a: Way { id }, b }
-    if pair.length(@lines) > 0.0 and pair.is_aligned(@lines) { @judge_run(pair) }
+    if @shared_length(pair) > 0.0 and pair.is_aligned(@lines) { @judge_run(pair) }
   }
 
   @duplicates[id]
@@ -64,7 +61,7 @@ fn SharedRuns.judge_run(edit self, start: Pair) {
   pairs = back.pairs.reversed() + [start] + on.pairs
   seams = back.seams.reversed() + on.seams
 
-  is_long = (back.length + start.length(@lines) + on.length).round() >= long_run
+  is_long = (back.length + @shared_length(start) + on.length).round() >= long_run
   can_bound = seams.map(seam => seam == :corner or (is_long and seam == :together))
   (first, last) = (can_bound.find(true), can_bound.find_last_where(each => each))
   for at, pair in pairs {
@@ -100,7 +97,7 @@ fn SharedRuns.follow(edit self, start: Pair) -> Stretch {
     (a, b) = (pair.a.line(@lines), pair.b.line(@lines))
     (from_a, from_b) = (distance(a.to, b), distance(b.to, a))
     (ending, staying) = if from_a <= from_b { (pair.a, pair.b) } else { (pair.b, pair.a) }
-    if min(from_a, from_b) > F64(tolerance) { return stretch.ended_by(:apart) }
+    if min(from_a, from_b) > @tolerance { return stretch.ended_by(:apart) }
     joint = @joints.after(ending) else return stretch.ended_by(:corner)
     pair = Pair { a: joint.next, b: staying }
 
@@ -115,7 +112,7 @@ fn SharedRuns.follow(edit self, start: Pair) -> Stretch {
 
     stretch.seams.push(seam)
     stretch.pairs.push(pair)
-    stretch.length += pair.length(@lines)
+    stretch.length += @shared_length(pair)
   }
 }
 
@@ -129,9 +126,9 @@ fn Pair.ids(self) -> (Int, Int) { (min(@a.id, @b.id), max(@a.id, @b.id)) }
 fn Pair.is_aligned(self, lines: [Line]) -> Bool { are_aligned(@a.line(lines), @b.line(lines)) }
 
 // Returns how many microns of one line are beside the other, and within the tolerance of it.
-fn Pair.length(self, lines: [Line]) -> F64 {
-  (a, b) = (lines[@a.id], lines[@b.id])
-  reach = F64(tolerance) * micron_length(a)
+fn SharedRuns.shared_length(self, pair: Pair) -> F64 {
+  (a, b) = (@lines[pair.a.id], @lines[pair.b.id])
+  reach = @tolerance * micron_length(a)
   along = part_within(a.position_of(b.from), a.position_of(b.to), 0.0, F64(a.squared_length()))
   across = part_within(a.offset_of(b.from), a.offset_of(b.to), -reach, reach)
   max(min(along.1, across.1) - max(along.0, across.0), 0.0) * micron_length(b)

@@ -1,9 +1,10 @@
 import ./geometry { Mm }
+import ./near_overlaps { tolerance }
 import ./samples { line, moved, ring }
 
 // Returns the ids of the lines that duplicate the first.
 fn duplicates_of_first(lines: [Line]) -> List<Int> {
-  var runs = SharedRuns(lines)
+  var runs = SharedRuns(lines, F64(tolerance))
   runs.duplicates_of(0, List.filled_by(lines.size, id => id)).sorted()
 }
 

@@ -1,6 +1,12 @@
 // Closes the gaps that trimming leaves between two copies of a curve.
 part of near_overlaps
 
+// In radians. A gap that needs this much of a turn lies beside a cut, and not ahead of it.
+const sharpest_kink = pi / 4.0
+
+// A line that's this many times as long as a gap loses 0.5% by it, and a curve may be out by 1%.
+const negligible_gap_ratio = 200.0
+
 // Where one copy of a curve takes over from another, an end that was dropped between them was no
 // crumb. This returns the lines that close such gaps along the `duplicated` lines.
 fn bridges(lines: [Line], duplicated: [Int], kept: [Line]) -> List<Line> {
@@ -12,7 +18,7 @@ fn bridges(lines: [Line], duplicated: [Int], kept: [Line]) -> List<Line> {
   var found = List<Line>()
   for id in duplicated {
     line = lines[id]
-    close = index.along(micron_position(line.from), micron_position(line.to), F64(2 * tolerance))
+    close = index.along(micron_position(line.from), micron_position(line.to), search_reach)
     gaps = gaps_between(close.map(at => ends[at]), line)
     proof pieces_run_near(gaps, line, lines)
     found.extend(gaps)
@@ -42,7 +48,7 @@ fn gaps_between(ends: [Line], line: Line) -> List<Line> {
   for at in 1..beside.size {
     (before, after) = (beside[at - 1], beside[at].reversed())
     gap = Line { from: before.to, to: after.from }
-    is_ahead = max(before.turn_to(gap), gap.turn_to(after)) < pi / 4.0
+    is_ahead = max(before.turn_to(gap), gap.turn_to(after)) < sharpest_kink
     if is_ahead and is_worth_closing(gap, line) { gaps.push(gap) }
   }
 
@@ -52,5 +58,5 @@ fn gaps_between(ends: [Line], line: Line) -> List<Line> {
 // Closing a gap adds two kinks. So one is left if it costs no stop, and next to no length.
 fn is_worth_closing(gap: Line, line: Line) -> Bool {
   0 < max(gap.run().abs(), gap.rise().abs()) <= tolerance
-    and gap.length() > min(joining_distance, line.length() / 200.0)
+    and gap.length() > min(joining_distance, line.length() / negligible_gap_ratio)
 }
