@@ -1,5 +1,5 @@
-// Finds how tightly a curve of short lines bends. The angle at one joint says little, since
-// rounding can turn a line of 0.1 mm by 8 degrees. So this fits circles to stretches of the curve.
+// Finds how tight a bend of short lines is. The angle at one joint says little, since rounding can
+// turn a line of 0.1 mm by 8 degrees. So this fits circles to stretches of the bend.
 import ./geometry { Vector }
 import ./joints { rounding_error }
 
@@ -14,7 +14,7 @@ const usual_error = 0.003
 type Circle { arms: F64, bulge: F64 }
 
 // Returns a radius for each line between the points, which is that of the tightest stretch that
-// it's in. It's infinite where the curve is straight, or as nearly so as rounding can tell.
+// it's in. It's infinite where the lines run straight, or as nearly so as rounding can tell.
 pub fn radii(points: [Vector]) -> List<F64> {
   require points.size > 0
 

@@ -4,20 +4,23 @@ part proofs/cutting
 import vectors { vec2 }
 import ./bends
 import ./geometry { Arc, Bounds, Line, Vector, direction, total_length }
-import ./joints { Joints, Way, shortest_long_line }
+import ./joints { Joints, Way, is_short }
 import ./makerspace { CutSettings }
 import ./motion { Head, Move, joining_distance }
 import ./point_index { PointIndex }
 
-// In degrees. An octagon is timed as a curve, but a sharper turn only as a corner.
+// In degrees. Short lines that turn by less than this are a bend, which slows the head as an arc
+// does. It's wider than a curve's limit in joints.stet, because the head has to slow down all round
+// a small octagon, although that has corners. A bend only affects the time.
 const sharpest_bend = 50.0
 
 // `cutting` is the time at the set speed, and `cornering` is what's lost by going slower. They
 // cover all the passes, but `length` is for one.
 pub data Estimate { length: F64, cutting: F64, cornering: F64 }
 
-// A line or an arc as the head follows it. A line's radius is infinite.
-type Stroke { start: Tip, end: Tip, length: F64, radius: F64 = F64.infinity() }
+// A line or an arc as the head follows it.
+type Stroke { kind: Kind, start: Tip, end: Tip, length: F64 }
+type Kind = short_line | long_line | arc(radius: F64)
 type Tip { position: Vector, heading: Vector }
 
 // The lines and arcs should have no duplicates. Travel is added to the head's own time.
@@ -90,11 +93,11 @@ fn turning_radii(strokes: [Stroke]) -> List<F64> {
   var radii = List<F64>()
   for at, stroke in strokes {
     if strokes.get(at + 1) is some(next) and stroke.bends_into(next) { continue }
-    curve = strokes[radii.size..at + 1]
-    if curve.size == 1 {
-      radii.push(stroke.radius)
+    bend = strokes[radii.size..at + 1]
+    if bend.size == 1 {
+      radii.push(stroke.own_radius())
     } else {
-      radii.append(bends.radii(curve.map(each => each.start.position) + [stroke.end.position]))
+      radii.append(bends.radii(bend.map(each => each.start.position) + [stroke.end.position]))
     }
   }
 
@@ -146,6 +149,7 @@ fn line_stroke(line: Line, job_bounds: Bounds) -> Stroke {
     (job_bounds.locate(line.from.x, line.from.y), job_bounds.locate(line.to.x, line.to.y))
   heading = (to - from).normalize_or_zero()
   Stroke {
+    kind: if is_short(line) { :short_line } else { :long_line },
     start: Tip { position: from, heading },
     end: Tip { position: to, heading },
     length: line.length(),
@@ -155,10 +159,10 @@ fn line_stroke(line: Line, job_bounds: Bounds) -> Stroke {
 fn arc_stroke(arc: Arc, job_bounds: Bounds) -> Stroke {
   center = job_bounds.locate(arc.center.x, arc.center.y)
   Stroke {
+    kind: :arc(F64(arc.radius)),
     start: arc_tip(arc, center, direction(arc.start)),
     end: arc_tip(arc, center, direction(arc.start + arc.sweep)),
     length: arc.length(),
-    radius: F64(arc.radius),
   }
 }
 
@@ -168,14 +172,14 @@ fn arc_tip(arc: Arc, center: Vector, outward: Vector) -> Tip {
 }
 
 fn Stroke.bends_into(self, next: Stroke) -> Bool {
-  @is_short_line()
-    and next.is_short_line()
+  @kind is :short_line
+    and next.kind is :short_line
     and @end.meets(next.start)
     and @end.heading.dot(next.start.heading) > sharpest_bend.to_radians().cos()
 }
 
-fn Stroke.is_short_line(self) -> Bool {
-  @radius == F64.infinity() and @length < F64(shortest_long_line)
+fn Stroke.own_radius(self) -> F64 {
+  if @kind is :arc(radius) { radius } else { F64.infinity() }
 }
 
 fn Stroke.reversed(self) -> Stroke {

@@ -1,11 +1,14 @@
 // Finds which line carries on from which, so that a path can be followed through a heap of lines.
+// Lines that are joined with no corner are a curve. Curves decide what's a duplicate, and which way
+// the head goes at a crossing. How fast it goes is decided by bends, in cutting.stet.
 import ./geometry { Line, Mm, Point }
 
 // A line this long is never part of a curve. Where what's kept of a path changes from
 // one copy to another, up to 0.03 mm is lost in x and in y, which is less than 1% of such a line.
-pub const shortest_long_line = Mm(10)
+const shortest_long_line = Mm(10)
 
-// In degrees. A small ring of 24 lines turns by 15 at each joint, and is a curve.
+// In degrees. A small ring of 24 lines turns by 15 at each joint, and is a curve. An octagon has to
+// have corners, or two that share a short side would only be taken to cross there.
 const sharpest_curve = 20.0
 
 // In millimeters. Even a slight turn shows as a corner if it swings a line's far end further.
