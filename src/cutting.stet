@@ -42,13 +42,7 @@ pub fn estimate(
     )
   }
 
-  straight = lines.map(line => line_stroke(line, job_bounds))
-  unordered = straight + arcs.map(arc => arc_stroke(arc, job_bounds))
-  prove identical(
-    lengths(unordered),
-    lines.map(line => line.length()) + arcs.map(arc => arc.length()),
-  )
-  strokes = route(unordered, lines, head.position)
+  strokes = route(lines, arcs, job_bounds, head.position)
   speed = F64(settings.speed)
 
   // Turning takes acceleration too, so a tight bend limits the speed.
@@ -105,41 +99,57 @@ fn turning_radii(strokes: [Stroke]) -> List<F64> {
 }
 
 // Always goes next to the nearest end of a stroke that hasn't been cut. Where several meet, it
-// stays on its curve. The strokes begin with those of the `lines`.
-fn route(strokes: [Stroke], lines: [Line], from: Vector) -> List<Stroke> {
-  claim is_permutation(lengths(result), lengths(strokes))
+// stays on its curve.
+fn route(lines: [Line], arcs: [Arc], job_bounds: Bounds, from: Vector) -> List<Stroke> {
+  spec drawn_lengths = lines.map(line => line.length()) + arcs.map(arc => arc.length())
 
-  var tips = PointIndex(strokes.flat_map(stroke => [stroke.start.position, stroke.end.position]))
-  var is_cut = List.filled(strokes.size, false)
+  claim is_permutation(lengths(result), drawn_lengths)
+
+  // The lines come first, so that a line and its stroke have the same id.
+  straight = lines.map(line => line_stroke(line, job_bounds))
+  strokes = straight + arcs.map(arc => arc_stroke(arc, job_bounds))
+  prove identical(lengths(strokes), drawn_lengths)
+  var starts = index_of_starts(strokes), is_cut = List.filled(strokes.size, false)
   joined = Joints(lines)
-  var ordered = List<Stroke>(), next = tips.nearest(from)
+  var ordered = List<Stroke>(), next = nearest_way(starts, from)
   spec var order: List<Int> = []
-  while next is some(tip) {
+  while next is some(way) {
     invariant is_cut.size == strokes.size and order.size == ordered.size
 
     invariant every at in 0..strokes.size {
       order.count_of(at) == if is_cut[at] { 1 } else { 0 }
     }
 
-    at = tip / 2
-    if is_cut[at] { panic("the index found a tip that was removed") }
-    is_cut[at] = true
-    tips.remove(2 * at)
-    tips.remove(2 * at + 1)
-    stroke = if tip % 2 == 0 { strokes[at] } else { strokes[at].reversed() }
+    if is_cut[way.id] { panic("the index found a start that was removed") }
+    is_cut[way.id] = true
+    starts.remove(way.slot())
+    starts.remove(way.reversed().slot())
+    stroke = stroke_along(way, strokes)
     ordered.push(stroke)
-    spec order = order + [at]
-    way = Way { id: at, is_backward: tip % 2 == 1 }
-    next = if at < lines.size and joined.next_in_curve(way) is some(on) and not is_cut[on.id] {
-      on.slot()
+    spec order = order + [way.id]
+    next = if way.id < lines.size and joined.next_in_curve(way) is some(on) and not is_cut[on.id] {
+      on
     } else {
-      tips.nearest(stroke.end.position)
+      nearest_way(starts, stroke.end.position)
     }
   }
 
-  if is_cut.has(false) { panic("the index missed a tip") }
+  if is_cut.has(false) { panic("the index missed a start") }
   proof each_once_is_a_permutation(lengths(ordered), lengths(strokes), order)
   ordered
+}
+
+// Files the start of each way along the strokes under that way's slot.
+fn index_of_starts(strokes: [Stroke]) -> PointIndex {
+  PointIndex(List.filled_by(2 * strokes.size, slot => {
+    stroke_along(Way.in_slot(slot), strokes).start.position
+  }))
+}
+
+fn nearest_way(starts: PointIndex, to: Vector) -> Way? { Way.in_slot(try starts.nearest(to)) }
+
+fn stroke_along(way: Way, strokes: [Stroke]) -> Stroke {
+  if way.is_backward { strokes[way.id].reversed() } else { strokes[way.id] }
 }
 
 spec fn lengths(strokes: [Stroke]) -> [F64] { strokes.map(stroke => stroke.length) }

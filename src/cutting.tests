@@ -57,7 +57,7 @@ test "the route has each stroke exactly once" (grid: List<GridLine>) {
   unit = each(Mm(1), Mm(10))
   lines = grid.map(each => each.scaled(unit))
   strokes = lines.map(cut => line_stroke(cut, origin))
-  ordered = route(strokes, lines, Vector.zero())
+  ordered = route(lines, [], origin, Vector.zero())
   expect ordered.size == strokes.size
   for stroke in strokes {
     expect ordered.count(each => each == stroke or each == stroke.reversed())

@@ -49,6 +49,8 @@ pub fn Way.slot(self) -> Int {
   2 * @id + if @is_backward { 1 } else { 0 }
 }
 
+pub fn Way.in_slot(slot: Int) -> Way { Way { id: slot / 2, is_backward: slot % 2 == 1 } }
+
 pub fn Joints.new(lines: [Line]) -> Joints {
   var starts = List<(Int, Way)>()
   for id, line in lines {

@@ -1,5 +1,9 @@
 import ./samples { GridLine, line, ring }
 
+test "a way is found again by its slot" (id: u32, is_backward: Bool) {
+  expect Way.in_slot(Way { id, is_backward }.slot()) == Way { id, is_backward }
+}
+
 test "each joint is mutual, and is where its two lines meet" (grid: List<GridLine>) {
   lines = grid.map(each => each.scaled(1)).filter(cut => cut.from != cut.to)
   joints = Joints(lines)
