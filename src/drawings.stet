@@ -2,7 +2,7 @@
 part proofs/drawings
 
 import json { Json }
-import ./engraving
+import ./coverage
 import ./geometry { Arc, Bounds, Dimensions, Line, Outline, Point, Shape, bounds_around, holds }
 import ./makerspace { Material }
 import ./refusals { Refusal }
@@ -113,7 +113,7 @@ internal fn Drawing.without_blanks(self, material: Material) -> Drawing {
   Drawing {
     cut: burning_cuts(@cut),
     engrave: @engrave.filter(area => {
-      engraving.burns_anything(area.shape(), material.engrave[area.setting].line_spacing)
+      coverage.burns_anything(area.shape(), material.engrave[area.setting].line_spacing)
     }),
   }
 }
@@ -240,7 +240,7 @@ spec fn CutLayer.burns(self) -> Bool {
 
 spec fn Area.burns(self, material: Material) -> Bool {
   material.engrave.get(@setting) is some(settings)
-    and engraving.burns(Shape { outline: @outline, holes: @holes }, settings.line_spacing)
+    and coverage.burns(Shape { outline: @outline, holes: @holes }, settings.line_spacing)
 }
 
 pub spec fn Drawing.has_known_settings(self, material: Material) -> Bool {

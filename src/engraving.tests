@@ -1,4 +1,5 @@
-import ./geometry { Point }
+import ./geometry { Mm, Outline, Point, Shape, outline_bounds }
+import ./makerspace { EngraveSettings }
 import ./samples { Cell, Corners, sample_space, vector_to }
 
 // At this speed, turning round at the end of a row takes 0.2 s.

@@ -74,7 +74,7 @@ proof fn same_areas_burn(areas: [Area], wanted: [Area], material: Material) {
     }
   } by {
     if material.engrave.get(a.setting) is some(settings) {
-      engraving.order_of_holes_is_ignored(
+      coverage.order_of_holes_is_ignored(
         Shape { outline: a.outline, holes: a.holes },
         Shape { outline: b.outline, holes: b.holes },
         settings.line_spacing,

@@ -1,5 +1,5 @@
 // Why the sweep burns just what the shapes cover.
-part of engraving
+part of coverage
 
 spec fn has_heights_of(bounds: Bounds, outline: [Point]) -> Bool {
   every corner in outline { bounds.bottom <= corner.y <= bounds.top }
