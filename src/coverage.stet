@@ -14,15 +14,59 @@ type BorderEdge { edge: Edge, border: Border, bottom: Int, top: Int }
 // A row's middle is at `scaled_y / scale` microns.
 type Row { scaled_y: Int, scale: Int }
 
-// In nanometers, over all the rows.
-pub data Sweeps { swept: i128 = 0, burned: i128 = 0 }
+// In nanometers. A row is swept from the first outline that it meets to the last.
+pub data Lengths { swept: i128 = 0, burned: i128 = 0 }
+
+pub fn row_count(bounds: Bounds, line_spacing: Length) -> Int {
+  bounds.height().units.ceil_div(line_spacing.units)
+}
+
+// Adds up the lengths of rows that divide the bounds evenly.
+pub fn sweep(shapes: [Shape], bounds: Bounds, rows: Int) -> Lengths {
+  spec bottom = bounds.bottom.units
+  spec top = bounds.top.units
+
+  claim (result.burned > 0) == burns_in_first(rows, shapes, bottom, top, rows)
+  claim result.burned == covered_in_first(rows, shapes, bottom, top, rows)
+
+  var sweeper = Sweeper(shapes), total = Lengths {}
+  for number in 0..rows {
+    invariant sweeper.is_ready_for(shapes, middle(bottom, top, rows, number), 2 * rows)
+    invariant 0 <= total.burned
+      and total.burned == covered_in_first(number, shapes, bottom, top, rows)
+    invariant (total.burned > 0) == burns_in_first(number, shapes, bottom, top, rows)
+
+    lengths = sweeper.measure(Row(bounds, rows, number))
+    total.swept += lengths.swept
+    total.burned += lengths.burned
+  }
+
+  total
+}
 
 pub fn burns_anything(shape: Shape, line_spacing: Length) -> Bool {
   claim result == burns(shape, line_spacing)
 
   bounds = outline_bounds(shape.outline)
   proof bounds_are_the_extremes(shape.outline, bounds)
-  sweep([shape], bounds, row_count(bounds, line_spacing), stops_at_first_burn: true).burned > 0
+  any_row_burns([shape], bounds, row_count(bounds, line_spacing))
+}
+
+fn any_row_burns(shapes: [Shape], bounds: Bounds, rows: Int) -> Bool {
+  spec bottom = bounds.bottom.units
+  spec top = bounds.top.units
+
+  claim result == burns_in_first(rows, shapes, bottom, top, rows)
+
+  var sweeper = Sweeper(shapes)
+  for number in 0..rows {
+    invariant sweeper.is_ready_for(shapes, middle(bottom, top, rows, number), 2 * rows)
+    invariant not burns_in_first(number, shapes, bottom, top, rows)
+
+    if sweeper.measure(Row(bounds, rows, number)).burned > 0 { return true }
+  }
+
+  false
 }
 
 // Whether the middle of any of the shape's own rows passes through what it covers.
@@ -115,45 +159,31 @@ spec fn sides(outline: [Point]) -> [Edge] {
   })
 }
 
-pub fn row_count(bounds: Bounds, line_spacing: Length) -> Int {
-  bounds.height().units.ceil_div(line_spacing.units)
+// Measures rows one at a time, from the bottom up.
+type Sweeper { shapes: [Shape], scan: Scan, beam: Beam }
+
+fn Sweeper.new(shapes: [Shape]) -> Sweeper {
+  claim every scaled_y: Int, scale: Int { result.is_ready_for(shapes, scaled_y, scale) }
+
+  Sweeper { shapes, scan: Scan(shapes), beam: Beam(shapes.map(shape => shape.holes.size)) }
 }
 
-// Measures a sweep along the middle of each row, from the first outline that it meets to the last.
-pub fn sweep(
-  shapes: [Shape],
-  bounds: Bounds,
-  rows: Int,
-  stops_at_first_burn: Bool = false,
-) -> Sweeps {
-  spec bottom = bounds.bottom.units
-  spec top = bounds.top.units
+fn Sweeper.measure(edit self, row: Row) -> Lengths {
+  proved require row.scale > 0, @is_ready_for(@shapes, row.scaled_y, row.scale)
 
-  claim (result.burned > 0) == burns_in_first(rows, shapes, bottom, top, rows)
-  claim stops_at_first_burn or result.burned == covered_in_first(rows, shapes, bottom, top, rows)
+  claim @is_ready_for(old @shapes, row.scaled_y, row.scale)
+  claim result.burned == covered_length(@shapes, row.scaled_y, row.scale)
 
-  var scan = Scan(shapes), sweeps = Sweeps {}
-  var row_beam = Beam(shapes.map(shape => shape.holes.size))
-  for number in 0..rows {
-    invariant are_edges_of(scan.lowest_first, shapes) and row_beam.is_outside()
-    invariant scan.is_ready_for(middle(bottom, top, rows, number), 2 * rows)
-    invariant 0 <= sweeps.burned
-      and sweeps.burned == covered_in_first(number, shapes, bottom, top, rows)
-    invariant (sweeps.burned > 0) == burns_in_first(number, shapes, bottom, top, rows)
+  crossings = @scan.rise_to(row)
+  proof beam_is_on_where_covered(crossings, @scan.lowest_first, @shapes, row.scaled_y, row.scale)
+  Lengths { swept: swept_length(crossings), burned: @beam.sweep(crossings) }
+}
 
-    row = Row {
-      scaled_y: bounds.bottom.units * 2 * rows + bounds.height().units * (2 * number + 1),
-      scale: 2 * rows,
-    }
-
-    crossings = scan.rise_to(row)
-    proof beam_is_on_where_covered(crossings, scan.lowest_first, shapes, row.scaled_y, row.scale)
-    sweeps.swept += swept_length(crossings)
-    sweeps.burned += row_beam.sweep(crossings)
-    if stops_at_first_burn and sweeps.burned > 0 { break }
-  }
-
-  sweeps
+spec fn Sweeper.is_ready_for(self, shapes: [Shape], scaled_y: Int, scale: Int) -> Bool {
+  identical(@shapes, shapes)
+    and are_edges_of(@scan.lowest_first, shapes)
+    and @scan.is_ready_for(scaled_y, scale)
+    and @beam.is_outside()
 }
 
 // A hole neither shortens a row nor lengthens it.
@@ -196,6 +226,13 @@ fn Scan.rise_to(edit self, row: Row) -> List<Crossing> {
   crossings.sort_by(each => each.x)
   proof met_edges_cross(crossings, before, @active, @lowest_first, row.scaled_y, row.scale)
   crossings
+}
+
+fn Row.new(bounds: Bounds, rows: Int, number: Int) -> Row {
+  Row {
+    scaled_y: bounds.bottom.units * 2 * rows + bounds.height().units * (2 * number + 1),
+    scale: 2 * rows,
+  }
 }
 
 fn Row.has_reached(self, microns: Int) -> Bool { microns * @scale <= @scaled_y }
