@@ -72,11 +72,11 @@ fn CutLayer.turned(self) -> CutLayer {
   }
 }
 
-fn Area.turned(self) -> Area {
+internal fn Area.turned(self) -> Area {
   Area { setting: @setting, outline: turned_outline(@outline), holes: @holes.map(turned_outline) }
 }
 
-fn turned_outline(outline: Outline) -> Outline { outline.map(corner => corner.turned()) }
+internal fn turned_outline(outline: Outline) -> Outline { outline.map(corner => corner.turned()) }
 
 internal fn Area.shape(self) -> Shape { Shape { outline: @outline, holes: @holes } }
 
@@ -118,32 +118,6 @@ internal fn Drawing.without_blanks(self, material: Material) -> Drawing {
   }
 }
 
-// Sorts the areas and their holes, and keeps one of each area. So nothing that's worked out from
-// the result can depend on their order, or on how often an area was drawn.
-internal fn Drawing.without_repeats(take self) -> Drawing {
-  claim result.has_same_marks_as(self) and are_in_order(result.engrave)
-  claim result.has_anything() == @has_anything()
-
-  Drawing { cut: @cut, engrave: each_once(@engrave.map(area => area.with_sorted_holes())) }
-}
-
-fn Area.with_sorted_holes(self) -> Area {
-  claim is_same_area(result, self) and is_same_area(self, result) and result.holes.is_sorted()
-
-  Area { ..self, holes: @holes.sorted() }
-}
-
-fn each_once(take areas: List<Area>) -> List<Area> {
-  claim is_rising(result)
-  claim every area in result { (old areas).has(area) }
-  claim every area in old areas { result.has(area) }
-
-  areas.sort()
-  proof sorted_areas_rise_once_deduped(areas)
-  areas.dedup()
-  areas
-}
-
 fn burning_cuts(layers: [CutLayer]) -> List<CutLayer> {
   layers.filter(layer => layer.has_cuts()).map(layer => layer.without_dots())
 }
@@ -161,7 +135,7 @@ fn CutLayer.has_cuts(self) -> Bool {
   @lines.any(line => line.from != line.to) or @arcs.any(arc => arc.sweep != 0)
 }
 
-spec fn Drawing.has_anything(self) -> Bool {
+internal spec fn Drawing.has_anything(self) -> Bool {
   @cut.any(layer => layer.lines.size + layer.arcs.size > 0) or not @engrave.is_empty()
 }
 
@@ -171,24 +145,6 @@ spec fn Drawing.has_line(self, setting: Text, line: Line) -> Bool {
 
 spec fn Drawing.has_arc(self, setting: Text, arc: Arc) -> Bool {
   @cut.any(layer => layer.setting == setting and layer.arcs.has(arc))
-}
-
-// Whether the drawings differ only in the order of their areas and holes, and in repeats of an
-// area.
-pub spec fn Drawing.has_same_marks_as(self, other: Drawing) -> Bool {
-  @cut == other.cut
-    and has_each_area(@engrave, other.engrave)
-    and has_each_area(other.engrave, @engrave)
-}
-
-spec fn has_each_area(areas: [Area], wanted: [Area]) -> Bool {
-  every a in wanted {
-    any b in areas { is_same_area(a, b) }
-  }
-}
-
-spec fn is_same_area(a: Area, b: Area) -> Bool {
-  a.setting == b.setting and a.outline == b.outline and is_permutation(a.holes, b.holes)
 }
 
 // Whether this is `other` with one more thing in it, anywhere, that burns nothing.
@@ -238,7 +194,7 @@ spec fn CutLayer.burns(self) -> Bool {
   any line in @lines { line.from != line.to } or any arc in @arcs { arc.sweep != 0 }
 }
 
-spec fn Area.burns(self, material: Material) -> Bool {
+internal spec fn Area.burns(self, material: Material) -> Bool {
   material.engrave.get(@setting) is some(settings)
     and coverage.burns(Shape { outline: @outline, holes: @holes }, settings.line_spacing)
 }

@@ -6,6 +6,7 @@ import ./drawings { Drawing }
 import ./geometry { Bounds, Dimensions }
 import ./makerspace { Space }
 import ./refusals { Refusal }
+import ./repeats { without_repeats }
 import ./sheet { Piece }
 import ./timing { CutLengths, Engraved, Times }
 
@@ -145,7 +146,7 @@ pub fn quote(space: Space, drawing: Drawing, material: Str, free_minutes: Allowa
   turned = not drawn.fits(space.bed) and not burning.fits(space.bed)
 
   // Rows cross a turned area the other way, so it may not have the same blanks.
-  work = (if turned { drawing.turned().without_blanks(stock) } else { burning }).without_repeats()
+  work = without_repeats(if turned { drawing.turned().without_blanks(stock) } else { burning })
   bounds = work.bounds() else fail Refusal.nothing_to_do
   portion = sheet.portion(bounds, stock, space.sheet_margin) else fail Refusal.larger_than_sheet(
     if turned { bounds.turned_back() } else { bounds },
@@ -237,22 +238,22 @@ pub proof fn order_and_repeats_change_no_figure(
   material: Str,
   free_minutes: Allowance,
 ) {
-  require space.materials.has(material), drawing.has_same_marks_as(redrawn)
+  require space.materials.has(material), repeats.have_same_marks(drawing, redrawn)
 
   claim if quote(space, drawing, material, free_minutes) returns a {
     if quote(space, redrawn, material, free_minutes) returns b { a == b }
   }
 
   stock = space.materials[material]
-  drawings.same_marks_are_same_work(drawing, redrawn, stock)
+  repeats.same_marks_are_same_work(drawing, redrawn, stock)
   if drawing.without_blanks(stock) returns first {
     if redrawn.without_blanks(stock) returns second {
-      drawings.same_marks_have_same_bounds(first, second)
+      repeats.same_marks_have_same_bounds(first, second)
     }
   }
 
-  drawings.same_marks_turn_alike(drawing, redrawn)
-  drawings.same_marks_are_same_work(drawing.turned(), redrawn.turned(), stock)
+  repeats.same_marks_turn_alike(drawing, redrawn)
+  repeats.same_marks_are_same_work(drawing.turned(), redrawn.turned(), stock)
 }
 
 spec fn can_be_done(space: Space, drawing: Drawing, material: Str) -> Bool {
@@ -296,5 +297,5 @@ spec fn as_laid(space: Space, drawing: Drawing, material: Str) -> Drawing {
 spec fn work_in(space: Space, drawing: Drawing, material: Str) -> Drawing {
   require space.materials.has(material)
 
-  as_laid(space, drawing, material).without_blanks(space.materials[material]).without_repeats()
+  without_repeats(as_laid(space, drawing, material).without_blanks(space.materials[material]))
 }
