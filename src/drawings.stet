@@ -2,7 +2,6 @@
 part proofs/drawings
 
 import json { Json }
-import ./coverage
 import ./geometry { Arc, Bounds, Dimensions, Line, Outline, Point, Shape, bounds_around, holds }
 import ./makerspace { Material }
 import ./refusals { Refusal }
@@ -93,110 +92,8 @@ internal fn Drawing.check_settings(self, material: Material) {
   }
 }
 
-// A blank is a line, an arc, a layer or an area that burns nothing. Check the settings first.
-internal fn Drawing.without_blanks(self, material: Material) -> Drawing {
-  claim every setting: Text, line: Line {
-    result.has_line(setting, line) == (@has_line(setting, line) and line.from != line.to)
-  }
-
-  claim every setting: Text, arc: Arc {
-    result.has_arc(setting, arc) == (@has_arc(setting, arc) and arc.sweep != 0)
-  }
-
-  claim every part: Bounds {
-    if result.has_part_or_hole(part) { @has_part_or_hole(part) }
-  }
-
-  claim result.engrave == @engrave.filter(area => area.burns(material))
-  claim result.has_anything() == @burns(material)
-
-  Drawing {
-    cut: burning_cuts(@cut),
-    engrave: @engrave.filter(area => {
-      coverage.burns_anything(area.shape(), material.engrave[area.setting].line_spacing)
-    }),
-  }
-}
-
-fn burning_cuts(layers: [CutLayer]) -> List<CutLayer> {
-  layers.filter(layer => layer.has_cuts()).map(layer => layer.without_dots())
-}
-
-// A dot is a line of no length, or an arc of no sweep.
-fn CutLayer.without_dots(self) -> CutLayer {
-  CutLayer {
-    setting: @setting,
-    lines: @lines.filter(line => line.from != line.to),
-    arcs: @arcs.filter(arc => arc.sweep != 0),
-  }
-}
-
-fn CutLayer.has_cuts(self) -> Bool {
-  @lines.any(line => line.from != line.to) or @arcs.any(arc => arc.sweep != 0)
-}
-
 internal spec fn Drawing.has_anything(self) -> Bool {
   @cut.any(layer => layer.lines.size + layer.arcs.size > 0) or not @engrave.is_empty()
-}
-
-spec fn Drawing.has_line(self, setting: Text, line: Line) -> Bool {
-  @cut.any(layer => layer.setting == setting and layer.lines.has(line))
-}
-
-spec fn Drawing.has_arc(self, setting: Text, arc: Arc) -> Bool {
-  @cut.any(layer => layer.setting == setting and layer.arcs.has(arc))
-}
-
-// Whether this is `other` with one more thing in it, anywhere, that burns nothing.
-pub spec fn Drawing.adds_blank_to(self, other: Drawing, material: Material) -> Bool {
-  (@cut == other.cut and adds_blank_area(@engrave, other.engrave, material))
-    or (@engrave == other.engrave and adds_blank_layer(@cut, other.cut))
-    or (@engrave == other.engrave and adds_dot_to_a_layer(@cut, other.cut))
-}
-
-spec fn adds_blank_area(more: [Area], fewer: [Area], material: Material) -> Bool {
-  any at in 0..more.size {
-    fewer == more[..at] + more[at + 1..] and not more[at].burns(material)
-  }
-}
-
-spec fn adds_blank_layer(more: [CutLayer], fewer: [CutLayer]) -> Bool {
-  any at in 0..more.size {
-    fewer == more[..at] + more[at + 1..] and not more[at].burns()
-  }
-}
-
-spec fn adds_dot_to_a_layer(more: [CutLayer], fewer: [CutLayer]) -> Bool {
-  more.size == fewer.size and any at in 0..more.size {
-    fewer == more[..at] + [fewer[at]] + more[at + 1..] and adds_dot(more[at], fewer[at])
-  }
-}
-
-spec fn adds_dot(more: CutLayer, fewer: CutLayer) -> Bool {
-  (lines, arcs) = (more.lines, more.arcs)
-  adds_line = any at in 0..lines.size {
-    fewer.lines == lines[..at] + lines[at + 1..] and lines[at].from == lines[at].to
-  }
-
-  adds_arc = any at in 0..arcs.size {
-    fewer.arcs == arcs[..at] + arcs[at + 1..] and arcs[at].sweep == 0
-  }
-
-  more.setting == fewer.setting
-    and ((adds_line and arcs == fewer.arcs) or (adds_arc and lines == fewer.lines))
-}
-
-pub spec fn Drawing.burns(self, material: Material) -> Bool {
-  @cut.any(layer => layer.burns()) or @engrave.any(area => area.burns(material))
-}
-
-spec fn CutLayer.burns(self) -> Bool {
-  any line in @lines { line.from != line.to } or any arc in @arcs { arc.sweep != 0 }
-}
-
-internal spec fn Area.burns(self, material: Material) -> Bool {
-  material.engrave.get(@setting) is some(settings)
-    and coverage.burns(Shape { outline: @outline, holes: @holes }, settings.line_spacing)
 }
 
 pub spec fn Drawing.has_known_settings(self, material: Material) -> Bool {

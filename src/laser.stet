@@ -2,6 +2,7 @@
 import json { Json }
 import ./batches
 import ./billing { Allowance, Cost, Minutes, Usage }
+import ./blanks { without_blanks }
 import ./drawings { Drawing }
 import ./geometry { Bounds, Dimensions }
 import ./makerspace { Space }
@@ -38,13 +39,13 @@ pub fn quote(space: Space, drawing: Drawing, material: Str, free_minutes: Allowa
 
   // Whatever its blanks, the job fits the bed the way that it's priced.
   claim if succeeds {
-    job = as_laid(space, drawing, material).without_blanks(space.materials[material])
+    job = without_blanks(as_laid(space, drawing, material), space.materials[material])
     has_no_parts_too_far_apart(job, space.bed)
   }
 
   claim if succeeds { result.turned == needs_turn(space, drawing, material) }
   claim if succeeds {
-    job = drawing.without_blanks(space.materials[material])
+    job = without_blanks(drawing, space.materials[material])
     if job.fits(space.bed) returns fits_as_drawn { result.turned != fits_as_drawn }
   }
 
@@ -81,7 +82,7 @@ pub fn quote(space: Space, drawing: Drawing, material: Str, free_minutes: Allowa
   }
 
   claim if fails :nothing_to_do {
-    not as_laid(space, drawing, material).burns(space.materials[material])
+    not blanks.burns(as_laid(space, drawing, material), space.materials[material])
   }
 
   claim if fails :too_long {
@@ -141,12 +142,12 @@ pub fn quote(space: Space, drawing: Drawing, material: Str, free_minutes: Allowa
   drawing.check_settings(stock)
 
   // From here on, only what burns counts. A stray dot mustn't change the price by turning a job.
-  burning = drawing.without_blanks(stock)
+  burning = without_blanks(drawing, stock)
   prove if burning.bounds_with_holes() is some(inner) { geometry.holds(drawn, inner) }
   turned = not drawn.fits(space.bed) and not burning.fits(space.bed)
 
   // Rows cross a turned area the other way, so it may not have the same blanks.
-  work = without_repeats(if turned { drawing.turned().without_blanks(stock) } else { burning })
+  work = without_repeats(if turned { without_blanks(drawing.turned(), stock) } else { burning })
   bounds = work.bounds() else fail Refusal.nothing_to_do
   portion = sheet.portion(bounds, stock, space.sheet_margin) else fail Refusal.larger_than_sheet(
     if turned { bounds.turned_back() } else { bounds },
@@ -197,7 +198,7 @@ pub proof fn blank_changes_no_figure(
   material: Str,
   free_minutes: Allowance,
 ) {
-  require space.materials.has(material), marked.adds_blank_to(clean, space.materials[material])
+  require space.materials.has(material), blanks.adds_blank(marked, clean, space.materials[material])
 
   claim if quote(space, marked, material, free_minutes) returns a {
     if quote(space, clean, material, free_minutes) returns b {
@@ -206,10 +207,10 @@ pub proof fn blank_changes_no_figure(
   }
 
   stock = space.materials[material]
-  drawings.blank_is_left_out(marked, clean, stock)
+  blanks.blank_is_left_out(marked, clean, stock)
   if marked.engrave == clean.engrave {
-    drawings.turned_dot_is_blank(marked, clean, stock)
-    drawings.blank_is_left_out(marked.turned(), clean.turned(), stock)
+    blanks.turned_dot_is_blank(marked, clean, stock)
+    blanks.blank_is_left_out(marked.turned(), clean.turned(), stock)
   }
 }
 
@@ -221,13 +222,13 @@ pub proof fn turned_blank_changes_no_figure(
   free_minutes: Allowance,
 ) {
   require space.materials.has(material)
-  require marked.turned().adds_blank_to(clean.turned(), space.materials[material])
+  require blanks.adds_blank(marked.turned(), clean.turned(), space.materials[material])
 
   claim if quote(space, marked, material, free_minutes) returns a and a.turned {
     if quote(space, clean, material, free_minutes) returns b and b.turned { a == b }
   }
 
-  drawings.blank_is_left_out(marked.turned(), clean.turned(), space.materials[material])
+  blanks.blank_is_left_out(marked.turned(), clean.turned(), space.materials[material])
 }
 
 // Reordering areas or their holes, or drawing an area again, leaves the quote as it was.
@@ -246,8 +247,8 @@ pub proof fn order_and_repeats_change_no_figure(
 
   stock = space.materials[material]
   repeats.same_marks_are_same_work(drawing, redrawn, stock)
-  if drawing.without_blanks(stock) returns first {
-    if redrawn.without_blanks(stock) returns second {
+  if without_blanks(drawing, stock) returns first {
+    if without_blanks(redrawn, stock) returns second {
       repeats.same_marks_have_same_bounds(first, second)
     }
   }
@@ -260,7 +261,7 @@ spec fn can_be_done(space: Space, drawing: Drawing, material: Str) -> Bool {
   space.materials.get(material) is some(stock)
     and (is_within(drawing, space.bed) or is_within(drawing.turned(), space.bed))
     and drawing.has_known_settings(stock)
-    and as_laid(space, drawing, material).burns(stock)
+    and blanks.burns(as_laid(space, drawing, material), stock)
     and work_in(space, drawing, material).bounds() is some(burned)
     and sheet.fits_either_way(burned, stock.sheet)
 }
@@ -283,7 +284,7 @@ spec fn needs_turn(space: Space, drawing: Drawing, material: Str) -> Bool {
   require space.materials.has(material)
 
   not is_within(drawing, space.bed)
-    and not is_within(drawing.without_blanks(space.materials[material]), space.bed)
+    and not is_within(without_blanks(drawing, space.materials[material]), space.bed)
 }
 
 // The drawing as it lies on the bed.
@@ -297,5 +298,5 @@ spec fn as_laid(space: Space, drawing: Drawing, material: Str) -> Drawing {
 spec fn work_in(space: Space, drawing: Drawing, material: Str) -> Drawing {
   require space.materials.has(material)
 
-  without_repeats(as_laid(space, drawing, material).without_blanks(space.materials[material]))
+  without_repeats(without_blanks(as_laid(space, drawing, material), space.materials[material]))
 }

@@ -1,6 +1,7 @@
 // Takes repeated areas out of a drawing.
 part proofs/repeats
 
+import ./blanks { without_blanks }
 import ./coverage
 import ./drawings { Area, Drawing, turned_outline }
 import ./geometry { Bounds, Outline, Shape }

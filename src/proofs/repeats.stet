@@ -5,15 +5,15 @@ part of repeats
 pub proof fn same_marks_are_same_work(a: Drawing, b: Drawing, material: Material) {
   require have_same_marks(a, b)
 
-  claim if a.without_blanks(material) returns first {
-    if b.without_blanks(material) returns second {
+  claim if without_blanks(a, material) returns first {
+    if without_blanks(b, material) returns second {
       without_repeats(first) == without_repeats(second) and have_same_marks(first, second)
     }
   }
 
   same_areas_burn(a.engrave, b.engrave, material)
-  if a.without_blanks(material) returns first {
-    if b.without_blanks(material) returns second { repeats_are_left_out(first, second) }
+  if without_blanks(a, material) returns first {
+    if without_blanks(b, material) returns second { repeats_are_left_out(first, second) }
   }
 }
 
@@ -21,13 +21,15 @@ proof fn same_areas_burn(areas: [Area], wanted: [Area], material: Material) {
   require has_each_area(areas, wanted)
 
   claim has_each_area(
-    areas.filter(area => area.burns(material)),
-    wanted.filter(area => area.burns(material)),
+    areas.filter(area => blanks.area_burns(area, material)),
+    wanted.filter(area => blanks.area_burns(area, material)),
   )
 
   prove every a in wanted {
     every b in areas {
-      if is_same_area(a, b) { a.burns(material) == b.burns(material) }
+      if is_same_area(a, b) {
+        blanks.area_burns(a, material) == blanks.area_burns(b, material)
+      }
     }
   } by {
     if material.engrave.get(a.setting) is some(settings) {
