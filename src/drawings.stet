@@ -1,10 +1,8 @@
 // What a member supplies.
-part proofs/drawings
+part drawings/bounds, drawings/turning, proofs/drawings
 
 import json { Json }
 import ./geometry { Arc, Bounds, Dimensions, Line, Outline, Point, Shape, bounds_around, holds }
-import ./makerspace { Material }
-import ./refusals { Refusal }
 
 // Each `setting` names one of the material's settings.
 pub data CutLayer { setting: Text, lines: List<Line> = [], arcs: List<Arc> = [] }
@@ -13,121 +11,4 @@ pub data Drawing is Json { cut: List<CutLayer> = [], engrave: List<Area> = [] }
 
 Area is Ordered
 
-// Returns the rectangle around the lines, arcs and outlines, or none if there aren't any.
-pub fn Drawing.bounds(self) -> Bounds? {
-  claim (result is not none) == @has_anything()
-  claim every part: Bounds {
-    if @has_part(part) { result is some(outer) and holds(outer, part) }
-  }
-
-  claim if result is some(outer) {
-    any part: Bounds { @has_part(part) and part.left == outer.left }
-      and any part: Bounds { @has_part(part) and part.bottom == outer.bottom }
-      and any part: Bounds { @has_part(part) and part.right == outer.right }
-      and any part: Bounds { @has_part(part) and part.top == outer.top }
-  }
-
-  lines = @cut.flat_map(layer => layer.lines.map(line => line.bounds()))
-  arcs = @cut.flat_map(layer => layer.arcs.map(arc => arc.bounds()))
-  corners = @engrave.flat_map(area => area.outline.map(point => point.bounds()))
-  bounds_around(lines + arcs + corners)
-}
-
-// Returns the rectangle that has to fit the bed. Holes may stick out of their outlines.
-internal fn Drawing.bounds_with_holes(self) -> Bounds? {
-  claim (result is not none) == @has_anything()
-  claim every part: Bounds {
-    if @has_part_or_hole(part) { result is some(outer) and holds(outer, part) }
-  }
-
-  claim if result is some(outer) {
-    any part: Bounds { @has_part_or_hole(part) and part.left == outer.left }
-      and any part: Bounds { @has_part_or_hole(part) and part.bottom == outer.bottom }
-      and any part: Bounds { @has_part_or_hole(part) and part.right == outer.right }
-      and any part: Bounds { @has_part_or_hole(part) and part.top == outer.top }
-  }
-
-  solid = try @bounds()
-  holes = @engrave.flat_map(area => area.holes)
-  corners = holes.flat_map(hole => hole.map(point => point.bounds()))
-  solid.union(bounds_around(corners) else solid)
-}
-
-// Whether there's anything in the drawing, and it all fits the bed as it lies.
-internal fn Drawing.fits(self, bed: Dimensions) -> Bool {
-  @bounds_with_holes() is some(outer) and outer.fits(bed)
-}
-
-// Gives everything a quarter turn, so that (x, y) goes to (-y, x).
-pub fn Drawing.turned(self) -> Drawing {
-  Drawing { cut: @cut.map(layer => layer.turned()), engrave: @engrave.map(area => area.turned()) }
-}
-
-fn CutLayer.turned(self) -> CutLayer {
-  CutLayer {
-    setting: @setting,
-    lines: @lines.map(line => line.turned()),
-    arcs: @arcs.map(arc => arc.turned()),
-  }
-}
-
-internal fn Area.turned(self) -> Area {
-  Area { setting: @setting, outline: turned_outline(@outline), holes: @holes.map(turned_outline) }
-}
-
-internal fn turned_outline(outline: Outline) -> Outline { outline.map(corner => corner.turned()) }
-
 internal fn Area.shape(self) -> Shape { Shape { outline: @outline, holes: @holes } }
-
-internal fn Drawing.check_settings(self, material: Material) {
-  claim succeeds == @has_known_settings(material)
-  claim if fails refusal { @has_unknown_setting(refusal, material) }
-
-  for area in @engrave {
-    if not material.engrave.has(area.setting) { fail Refusal.unknown_engrave_setting(area.setting) }
-  }
-
-  for layer in @cut {
-    if not material.cut.has(layer.setting) { fail Refusal.unknown_cut_setting(layer.setting) }
-  }
-}
-
-internal spec fn Drawing.has_anything(self) -> Bool {
-  @cut.any(layer => layer.lines.size + layer.arcs.size > 0) or not @engrave.is_empty()
-}
-
-pub spec fn Drawing.has_known_settings(self, material: Material) -> Bool {
-  @cut.all(layer => material.cut.has(layer.setting))
-    and @engrave.all(area => material.engrave.has(area.setting))
-}
-
-// Whether the refusal names a setting that the drawing asks for, and that the material lacks.
-pub spec fn Drawing.has_unknown_setting(self, refusal: Refusal, material: Material) -> Bool {
-  match refusal {
-    :unknown_cut_setting(name) =>
-      @cut.any(layer => layer.setting == name) and not material.cut.has(name)
-    :unknown_engrave_setting(name) =>
-      @engrave.any(area => area.setting == name) and not material.engrave.has(name)
-    else => false
-  }
-}
-
-// Whether `part` is the bounds of a line, an arc or an area's corner.
-pub spec fn Drawing.has_part(self, part: Bounds) -> Bool {
-  @cut.any(layer => layer.lines.any(line => is_between(part, line.from, line.to)))
-    or @cut.any(layer => layer.arcs.any(arc => part == arc.bounds()))
-    or @engrave.any(area => area.outline.any(corner => is_between(part, corner, corner)))
-}
-
-pub spec fn Drawing.has_part_or_hole(self, part: Bounds) -> Bool {
-  @has_part(part) or any area in @engrave {
-    area.holes.any(hole => hole.any(corner => is_between(part, corner, corner)))
-  }
-}
-
-spec fn is_between(part: Bounds, a: Point, b: Point) -> Bool {
-  part.left == min(a.x, b.x)
-    and part.right == max(a.x, b.x)
-    and part.bottom == min(a.y, b.y)
-    and part.top == max(a.y, b.y)
-}

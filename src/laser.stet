@@ -8,6 +8,7 @@ import ./geometry { Bounds, Dimensions }
 import ./makerspace { Space }
 import ./refusals { Refusal }
 import ./repeats { without_repeats }
+import ./setting_names
 import ./sheet { Piece }
 import ./timing { CutLengths, Engraved, Times }
 
@@ -78,7 +79,7 @@ pub fn quote(space: Space, drawing: Drawing, material: Str, free_minutes: Allowa
   }
 
   claim if fails refusal and refusal is :unknown_cut_setting(_) | :unknown_engrave_setting(_) {
-    drawing.has_unknown_setting(refusal, space.materials[material])
+    setting_names.has_unknown(drawing, refusal, space.materials[material])
   }
 
   claim if fails :nothing_to_do {
@@ -139,7 +140,7 @@ pub fn quote(space: Space, drawing: Drawing, material: Str, free_minutes: Allowa
     fail Refusal.larger_than_bed(drawn, space.bed)
   }
 
-  drawing.check_settings(stock)
+  setting_names.check(drawing, stock)
 
   // From here on, only what burns counts. A stray dot mustn't change the price by turning a job.
   burning = without_blanks(drawing, stock)
@@ -260,7 +261,7 @@ pub proof fn order_and_repeats_change_no_figure(
 spec fn can_be_done(space: Space, drawing: Drawing, material: Str) -> Bool {
   space.materials.get(material) is some(stock)
     and (is_within(drawing, space.bed) or is_within(drawing.turned(), space.bed))
-    and drawing.has_known_settings(stock)
+    and setting_names.are_known(drawing, stock)
     and blanks.burns(as_laid(space, drawing, material), stock)
     and work_in(space, drawing, material).bounds() is some(burned)
     and sheet.fits_either_way(burned, stock.sheet)
