@@ -115,11 +115,6 @@ pub fn quote(space: Space, drawing: Drawing, material: Str, free_minutes: Allowa
   claim if succeeds { billing.adds_up(result.cost) }
   claim if succeeds {
     work_in(space, drawing, material).bounds() is some(outer)
-      and sheet.is_fair(result.cost.sheet, outer, space.materials[material], space.sheet_margin)
-  }
-
-  claim if succeeds {
-    work_in(space, drawing, material).bounds() is some(outer)
       and sheet.is_used_up(
         result.sheet_used,
         outer,

@@ -11,7 +11,6 @@ pub data Portion { piece: Piece, cost: Price }
 // The sheet is laid whichever way round uses less of it. Returns none if the drawing won't fit.
 pub fn portion(bounds: Bounds, material: Material, margin: Margin) -> Portion? {
   claim (result is not none) == fits_either_way(bounds, material.sheet)
-  claim if result is some(used) { is_fair(used.cost, bounds, material, margin) }
   claim if result is some(used) {
     is_used_up(used.piece, bounds, material.sheet, margin)
       and is_price_of(used.piece, used.cost, material)
@@ -23,17 +22,6 @@ pub fn portion(bounds: Bounds, material: Material, margin: Margin) -> Portion? {
   var piece = try (upright else turned)
   if turned is some(other) and other.area() < piece.area() { piece = other }
 
-  spec (width, height) = (bounds.width().units, bounds.height().units)
-  spec price = material.sheet_price.units
-  proof larger_costs_more(price, width, height, piece.width.units, piece.height.units)
-  proof larger_costs_more(
-    price,
-    piece.width.units,
-    piece.height.units,
-    width + 2 * margin.units,
-    height + 2 * margin.units,
-  )
-
   cost = share(material.sheet_price, piece.area(), sheet.width.units * sheet.height.units)
   Portion { piece, cost }
 }
@@ -41,18 +29,6 @@ pub fn portion(bounds: Bounds, material: Material, margin: Margin) -> Portion? {
 pub spec fn fits_either_way(bounds: Bounds, sheet: Dimensions) -> Bool {
   max(bounds.width(), bounds.height()) <= max(sheet.width, sheet.height)
     and min(bounds.width(), bounds.height()) <= min(sheet.width, sheet.height)
-}
-
-// The cost pays for the drawing's rectangle. It's never more than a sheet's price, and is less than
-// a cent over that of the rectangle with its margins.
-pub spec fn is_fair(cost: Money, bounds: Bounds, material: Material, margin: Mm) -> Bool {
-  price = material.sheet_price.units
-  whole = material.sheet.width.units * material.sheet.height.units
-  (width, height) = (bounds.width().units, bounds.height().units)
-  with_margins = (width + 2 * margin.units) * (height + 2 * margin.units)
-  cost.units <= price
-    and cost.units * whole >= price * (width * height)
-    and (cost.units - 1) * whole < price * with_margins
 }
 
 // The piece is the drawing with its margins, as far as the sheet reaches. Laying the sheet the
@@ -79,6 +55,42 @@ pub spec fn is_price_of(piece: Piece, cost: Money, material: Material) -> Bool {
   whole = material.sheet.width.units * material.sheet.height.units
   owed = material.sheet_price.units * (piece.width.units * piece.height.units)
   (cost.units - 1) * whole < owed <= cost.units * whole
+}
+
+// So a claim about the piece and its price also says that the member isn't over- or undercharged.
+pub proof fn price_of_piece_is_fair(
+  piece: Piece,
+  cost: Money,
+  bounds: Bounds,
+  material: Material,
+  margin: Margin,
+) {
+  require is_used_up(piece, bounds, material.sheet, margin), is_price_of(piece, cost, material)
+
+  claim is_fair(cost, bounds, material, margin)
+
+  (width, height) = (bounds.width().units, bounds.height().units)
+  price = material.sheet_price.units
+  larger_costs_more(price, width, height, piece.width.units, piece.height.units)
+  larger_costs_more(
+    price,
+    piece.width.units,
+    piece.height.units,
+    width + 2 * margin.units,
+    height + 2 * margin.units,
+  )
+}
+
+// The cost pays for the drawing's rectangle. It's never more than a sheet's price, and is less than
+// a cent over that of the rectangle with its margins.
+spec fn is_fair(cost: Money, bounds: Bounds, material: Material, margin: Mm) -> Bool {
+  price = material.sheet_price.units
+  whole = material.sheet.width.units * material.sheet.height.units
+  (width, height) = (bounds.width().units, bounds.height().units)
+  with_margins = (width + 2 * margin.units) * (height + 2 * margin.units)
+  cost.units <= price
+    and cost.units * whole >= price * (width * height)
+    and (cost.units - 1) * whole < price * with_margins
 }
 
 // The margins stop at the sheet's edges.
