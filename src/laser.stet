@@ -5,6 +5,7 @@ import ./billing { Allowance, Cost, Minutes, Usage }
 import ./blanks { without_blanks }
 import ./drawings { Drawing }
 import ./geometry { Bounds, Dimensions }
+import ./jobs { as_laid, has_no_parts_too_far_apart, is_within, needs_turn, work_in }
 import ./makerspace { Space }
 import ./refusals { Refusal }
 import ./repeats { without_repeats }
@@ -40,11 +41,17 @@ pub fn quote(space: Space, drawing: Drawing, material: Str, free_minutes: Allowa
 
   // Whatever its blanks, the job fits the bed the way that it's priced.
   claim if succeeds {
-    job = without_blanks(as_laid(space, drawing, material), space.materials[material])
+    job = without_blanks(
+      as_laid(drawing, space.materials[material], space.bed),
+      space.materials[material],
+    )
     has_no_parts_too_far_apart(job, space.bed)
   }
 
-  claim if succeeds { result.turned == needs_turn(space, drawing, material) }
+  claim if succeeds {
+    result.turned == needs_turn(drawing, space.materials[material], space.bed)
+  }
+
   claim if succeeds {
     job = without_blanks(drawing, space.materials[material])
     if job.fits(space.bed) returns fits_as_drawn { result.turned != fits_as_drawn }
@@ -60,9 +67,9 @@ pub fn quote(space: Space, drawing: Drawing, material: Str, free_minutes: Allowa
   }
 
   claim if fails :larger_than_sheet(shown, _) {
-    work_in(space, drawing, material).bounds() is some(outer)
+    work_in(drawing, space.materials[material], space.bed).bounds() is some(outer)
       and not sheet.fits_either_way(outer, space.materials[material].sheet)
-      and if needs_turn(space, drawing, material) {
+      and if needs_turn(drawing, space.materials[material], space.bed) {
         shown.width() == outer.height() and shown.height() == outer.width()
       } else {
         shown == outer
@@ -83,11 +90,14 @@ pub fn quote(space: Space, drawing: Drawing, material: Str, free_minutes: Allowa
   }
 
   claim if fails :nothing_to_do {
-    not blanks.burns(as_laid(space, drawing, material), space.materials[material])
+    not blanks.burns(
+      as_laid(drawing, space.materials[material], space.bed),
+      space.materials[material],
+    )
   }
 
   claim if fails :too_long {
-    work = work_in(space, drawing, material)
+    work = work_in(drawing, space.materials[material], space.bed)
     work.bounds() is some(outer)
       and timing.takes_over_30_years(space, space.materials[material], work, outer)
   }
@@ -97,7 +107,7 @@ pub fn quote(space: Space, drawing: Drawing, material: Str, free_minutes: Allowa
 
   // What's charged for is each cut that was drawn, once for each of its settings.
   claim if succeeds {
-    work = work_in(space, drawing, material)
+    work = work_in(drawing, space.materials[material], space.bed)
     cuts = batches.of(work, space.materials[material])
     batches.has_each_cut_once(cuts, work, space.materials[material])
       and timing.charges_for(cuts, result.cut_length.charged, result.seconds.cutting)
@@ -114,7 +124,7 @@ pub fn quote(space: Space, drawing: Drawing, material: Str, free_minutes: Allowa
 
   claim if succeeds { billing.adds_up(result.cost) }
   claim if succeeds {
-    work_in(space, drawing, material).bounds() is some(outer)
+    work_in(drawing, space.materials[material], space.bed).bounds() is some(outer)
       and sheet.is_used_up(
         result.sheet_used,
         outer,
@@ -129,28 +139,12 @@ pub fn quote(space: Space, drawing: Drawing, material: Str, free_minutes: Allowa
   }
 
   stock = space.materials.get(material) else fail Refusal.unapproved_material(material)
-  drawn = drawing.bounds_with_holes() else fail Refusal.nothing_to_do
-  if not drawn.fits(space.bed) and not drawing.turned().fits(space.bed) {
-    proof drawings.bounds_turn_with_the_drawing(drawing)
-    fail Refusal.larger_than_bed(drawn, space.bed)
-  }
+  job = jobs.lay_out(drawing, stock, space.bed)
+  portion = sheet.portion(job.bounds, stock, space.sheet_margin)
+    else fail Refusal.larger_than_sheet(job.bounds_as_drawn(), stock.sheet)
 
-  setting_names.check(drawing, stock)
-
-  // From here on, only what burns counts. A stray dot mustn't change the price by turning a job.
-  burning = without_blanks(drawing, stock)
-  prove if burning.bounds_with_holes() is some(inner) { geometry.holds(drawn, inner) }
-  turned = not drawn.fits(space.bed) and not burning.fits(space.bed)
-
-  // Rows cross a turned area the other way, so it may not have the same blanks.
-  work = without_repeats(if turned { without_blanks(drawing.turned(), stock) } else { burning })
-  bounds = work.bounds() else fail Refusal.nothing_to_do
-  portion = sheet.portion(bounds, stock, space.sheet_margin) else fail Refusal.larger_than_sheet(
-    if turned { bounds.turned_back() } else { bounds },
-    stock.sheet,
-  )
-
-  timing.Estimate { seconds, cut_length, engraved } = timing.estimate(space, stock, work, bounds)
+  timing.Estimate { seconds, cut_length, engraved } =
+    timing.estimate(space, stock, job.work, job.bounds)
   usage = Usage {
     time: seconds.total,
     full_power_time: seconds.full_power,
@@ -160,7 +154,7 @@ pub fn quote(space: Space, drawing: Drawing, material: Str, free_minutes: Allowa
   billing.Bill { minutes, cost } = billing.bill(space, usage, free_minutes)
   Quote {
     material,
-    turned,
+    turned: job.turned,
     sheet_used: portion.piece,
     cut_length,
     engraved,
@@ -257,42 +251,7 @@ spec fn can_be_done(space: Space, drawing: Drawing, material: Str) -> Bool {
   space.materials.get(material) is some(stock)
     and (is_within(drawing, space.bed) or is_within(drawing.turned(), space.bed))
     and setting_names.are_known(drawing, stock)
-    and blanks.burns(as_laid(space, drawing, material), stock)
-    and work_in(space, drawing, material).bounds() is some(burned)
+    and blanks.burns(as_laid(drawing, stock, space.bed), stock)
+    and work_in(drawing, stock, space.bed).bounds() is some(burned)
     and sheet.fits_either_way(burned, stock.sheet)
-}
-
-spec fn is_within(drawing: Drawing, bed: Dimensions) -> Bool {
-  drawing.bounds_with_holes() is some(outer)
-    and outer.right - outer.left <= bed.width
-    and outer.top - outer.bottom <= bed.height
-}
-
-spec fn has_no_parts_too_far_apart(drawing: Drawing, bed: Dimensions) -> Bool {
-  every a: Bounds, b: Bounds {
-    if drawing.has_part_or_hole(a) and drawing.has_part_or_hole(b) {
-      a.right - b.left <= bed.width and a.top - b.bottom <= bed.height
-    }
-  }
-}
-
-spec fn needs_turn(space: Space, drawing: Drawing, material: Str) -> Bool {
-  require space.materials.has(material)
-
-  not is_within(drawing, space.bed)
-    and not is_within(without_blanks(drawing, space.materials[material]), space.bed)
-}
-
-// The drawing as it lies on the bed.
-spec fn as_laid(space: Space, drawing: Drawing, material: Str) -> Drawing {
-  require space.materials.has(material)
-
-  if needs_turn(space, drawing, material) { drawing.turned() } else { drawing }
-}
-
-// The part of the drawing that burns, as it lies on the bed.
-spec fn work_in(space: Space, drawing: Drawing, material: Str) -> Drawing {
-  require space.materials.has(material)
-
-  without_repeats(without_blanks(as_laid(space, drawing, material), space.materials[material]))
 }
