@@ -5,10 +5,10 @@ import ./billing { Allowance, Cost, Minutes, Usage }
 import ./blanks { without_blanks }
 import ./drawings { Drawing }
 import ./geometry { Bounds, Dimensions }
-import ./jobs { as_laid, has_no_parts_too_far_apart, is_within, needs_turn, work_in }
-import ./makerspace { Space }
+import ./jobs { as_laid, work_in }
+import ./makerspace { Material, Space }
 import ./refusals { Refusal }
-import ./repeats { without_repeats }
+import ./repeats
 import ./setting_names
 import ./sheet { Piece }
 import ./timing { CutLengths, Engraved, Times }
@@ -28,115 +28,18 @@ pub data Quote is Json {
 // should save the quote's `minutes.free_left`.
 pub fn quote(space: Space, drawing: Drawing, material: Str, free_minutes: Allowance = 0) -> Quote
     fails Refusal {
-  claim if space.materials.has(material) {
-    never fails :unapproved_material(_)
-  } else {
-    fails :unapproved_material(_)
-  }
-
-  claim if succeeds {
-    has_no_parts_too_far_apart(drawing, space.bed)
-      or has_no_parts_too_far_apart(drawing.turned(), space.bed)
-  }
-
-  // Whatever its blanks, the job fits the bed the way that it's priced.
-  claim if succeeds {
-    job = without_blanks(
-      as_laid(drawing, space.materials[material], space.bed),
-      space.materials[material],
-    )
-    has_no_parts_too_far_apart(job, space.bed)
-  }
-
-  claim if succeeds {
-    result.turned == needs_turn(drawing, space.materials[material], space.bed)
-  }
-
-  claim if succeeds {
-    job = without_blanks(drawing, space.materials[material])
-    if job.fits(space.bed) returns fits_as_drawn { result.turned != fits_as_drawn }
-  }
-
-  claim if succeeds and result.turned { is_within(drawing.turned(), space.bed) }
-
-  // Both refusals for size give the width and height as they were drawn.
-  claim if fails :larger_than_bed(shown, _) {
-    drawing.bounds_with_holes() == shown
-      and not is_within(drawing, space.bed)
-      and not is_within(drawing.turned(), space.bed)
-  }
-
-  claim if fails :larger_than_sheet(shown, _) {
-    work_in(drawing, space.materials[material], space.bed).bounds() is some(outer)
-      and not sheet.fits_either_way(outer, space.materials[material].sheet)
-      and if needs_turn(drawing, space.materials[material], space.bed) {
-        shown.width() == outer.height() and shown.height() == outer.width()
-      } else {
-        shown == outer
-      }
-  }
-
-  // The size that a member is told never fits what it's said to be too large for.
-  claim if fails :larger_than_bed(shown, bed) {
-    bed == space.bed and not sheet.fits_either_way(shown, bed)
-  }
-
-  claim if fails :larger_than_sheet(shown, size) {
-    size == space.materials[material].sheet and not sheet.fits_either_way(shown, size)
-  }
-
-  claim if fails refusal and refusal is :unknown_cut_setting(_) | :unknown_engrave_setting(_) {
-    setting_names.has_unknown(drawing, refusal, space.materials[material])
-  }
-
-  claim if fails :nothing_to_do {
-    not blanks.burns(
-      as_laid(drawing, space.materials[material], space.bed),
-      space.materials[material],
-    )
-  }
-
-  claim if fails :too_long {
-    work = work_in(drawing, space.materials[material], space.bed)
-    work.bounds() is some(outer)
-      and timing.takes_over_30_years(space, space.materials[material], work, outer)
-  }
-
   // Only a job that can be done is quoted, and the only reason to refuse one is its time.
   claim if can_be_done(space, drawing, material) { succeeds or fails :too_long } else { fails }
-
-  // What's charged for is each cut that was drawn, once for each of its settings.
+  claim if fails refusal { is_true_reason(refusal, space, drawing, material) }
   claim if succeeds {
-    work = work_in(drawing, space.materials[material], space.bed)
-    cuts = batches.of(work, space.materials[material])
-    batches.has_each_cut_once(cuts, work, space.materials[material])
-      and timing.charges_for(cuts, result.cut_length.charged, result.seconds.cutting)
-  }
-
-  claim if succeeds { timing.adds_up(result.seconds) }
-  claim if succeeds {
-    billing.is_split_fairly(result.minutes, result.seconds.total, free_minutes)
+    jobs.is_laid_to_fit(result.turned, drawing, space.materials[material], space.bed)
   }
 
   claim if succeeds {
-    result.cost.machine_time == space.price_per_minute * result.minutes.paid
+    charges_for_the_work(result, space, drawing, space.materials[material])
   }
 
-  claim if succeeds { billing.adds_up(result.cost) }
-  claim if succeeds {
-    work_in(drawing, space.materials[material], space.bed).bounds() is some(outer)
-      and sheet.is_used_up(
-        result.sheet_used,
-        outer,
-        space.materials[material].sheet,
-        space.sheet_margin,
-      )
-      and sheet.is_price_of(result.sheet_used, result.cost.sheet, space.materials[material])
-  }
-
-  claim if succeeds {
-    billing.is_wear(result.cost.tube_wear, result.seconds.full_power, space.tube_wear_per_hour)
-  }
+  claim if succeeds { is_billed_at_the_rates(result, space, free_minutes) }
 
   stock = space.materials.get(material) else fail Refusal.unapproved_material(material)
   job = jobs.lay_out(drawing, stock, space.bed)
@@ -162,6 +65,62 @@ pub fn quote(space: Space, drawing: Drawing, material: Str, free_minutes: Allowa
     minutes,
     cost,
   }
+}
+
+spec fn can_be_done(space: Space, drawing: Drawing, material: Str) -> Bool {
+  space.materials.get(material) is some(stock)
+    and jobs.is_within_either_way(drawing, space.bed)
+    and setting_names.are_known(drawing, stock)
+    and blanks.burns(as_laid(drawing, stock, space.bed), stock)
+    and work_in(drawing, stock, space.bed).bounds() is some(burned)
+    and sheet.fits_either_way(burned, stock.sheet)
+}
+
+spec fn is_true_reason(refusal: Refusal, space: Space, drawing: Drawing, material: Str) -> Bool {
+  stock = space.materials.get(material) else return refusal is :unapproved_material(_)
+  match refusal {
+    :unapproved_material(_) => false
+    :larger_than_bed(shown, bed) => bed == space.bed
+      and drawing.bounds_with_holes() == shown
+      and not sheet.fits_either_way(shown, bed)
+      and not jobs.is_within_either_way(drawing, bed)
+    :larger_than_sheet(shown, size) => size == stock.sheet
+      and jobs.is_size_as_drawn(shown, drawing, stock, space.bed)
+      and not sheet.fits_either_way(shown, size)
+    :unknown_cut_setting(_) | :unknown_engrave_setting(_) =>
+      setting_names.has_unknown(drawing, refusal, stock)
+    :nothing_to_do => not blanks.burns(as_laid(drawing, stock, space.bed), stock)
+    :too_long => {
+      work = work_in(drawing, stock, space.bed)
+      work.bounds() is some(outer) and timing.takes_over_30_years(space, stock, work, outer)
+    }
+  }
+}
+
+// What's charged for is each cut that was drawn, once for each of its settings, and the piece of
+// sheet around what burns.
+spec fn charges_for_the_work(
+  quoted: Quote,
+  space: Space,
+  drawing: Drawing,
+  stock: Material,
+) -> Bool {
+  work = work_in(drawing, stock, space.bed)
+  cuts = batches.of(work, stock)
+  batches.has_each_cut_once(cuts, work, stock)
+    and timing.charges_for(cuts, quoted.cut_length.charged, quoted.seconds.cutting)
+    and work.bounds() is some(outer)
+    and sheet.is_used_up(quoted.sheet_used, outer, stock.sheet, space.sheet_margin)
+    and sheet.is_price_of(quoted.sheet_used, quoted.cost.sheet, stock)
+}
+
+spec fn is_billed_at_the_rates(quoted: Quote, space: Space, free_minutes: Allowance) -> Bool {
+  Quote { seconds, minutes, cost, .. } = quoted
+  timing.adds_up(seconds)
+    and billing.is_split_fairly(minutes, seconds.total, free_minutes)
+    and cost.machine_time == space.price_per_minute * minutes.paid
+    and billing.is_wear(cost.tube_wear, seconds.full_power, space.tube_wear_per_hour)
+    and billing.adds_up(cost)
 }
 
 // A turned job has the figures that its member would get by turning the drawing.
@@ -245,13 +204,4 @@ pub proof fn order_and_repeats_change_no_figure(
 
   repeats.same_marks_turn_alike(drawing, redrawn)
   repeats.same_marks_are_same_work(drawing.turned(), redrawn.turned(), stock)
-}
-
-spec fn can_be_done(space: Space, drawing: Drawing, material: Str) -> Bool {
-  space.materials.get(material) is some(stock)
-    and (is_within(drawing, space.bed) or is_within(drawing.turned(), space.bed))
-    and setting_names.are_known(drawing, stock)
-    and blanks.burns(as_laid(drawing, stock, space.bed), stock)
-    and work_in(drawing, stock, space.bed).bounds() is some(burned)
-    and sheet.fits_either_way(burned, stock.sheet)
 }
