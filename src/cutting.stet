@@ -112,6 +112,7 @@ fn route(lines: [Line], arcs: [Arc], job_bounds: Bounds, from: Vector) -> List<S
   var starts = index_of_starts(strokes), is_cut = List.filled(strokes.size, false)
   joined = Joints(lines)
   var ordered = List<Stroke>(), next = nearest_way(starts, from)
+  ordered.reserve(strokes.size)
   spec var order: List<Int> = []
   while next is some(way) {
     invariant is_cut.size == strokes.size and order.size == ordered.size
