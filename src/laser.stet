@@ -4,7 +4,6 @@ import ./batches
 import ./billing { Allowance, Cost, Minutes, Usage }
 import ./blanks { without_blanks }
 import ./drawings { Drawing }
-import ./geometry { Bounds, Dimensions }
 import ./jobs { as_laid, work_in }
 import ./makerspace { Material, Space }
 import ./refusals { Refusal }

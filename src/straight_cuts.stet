@@ -3,7 +3,7 @@ part proofs/straight_cuts
 
 import ./geometry { Line, Mm, Point }
 import ./near_overlaps
-import ./nearness { Fraction, all_run_near, is_reached, passes_near, runs_near, spot_at }
+import ./nearness { Fraction, all_run_near, is_reached, passes_near, spot_at }
 import ./spans { Span }
 
 // An endless line, as the points (x, y) + n * (step_x, step_y) in microns. Each line has only one

@@ -6,7 +6,7 @@ import /src/billing { Seconds }
 import /src/cutting
 import /src/geometry { Arc, Degrees, Line, Mm, Point, Vector, direction }
 import /src/laser { Quote }
-import /src/makerspace { CutSettings, Money, Space }
+import /src/makerspace { CutSettings, Money }
 import /src/motion { Head, Move }
 import /src/quoting { in_demo, scored_in_demo, scored_on_large_bed }
 import /src/samples { Cell, Places, cuts, demo_space, moved, rectangle, ring, rounded, touches }

@@ -1,7 +1,7 @@
 // Whole quotes for jobs that only fit the bed sideways, in the demo's space.
 import json
 import /src/billing { Cost }
-import /src/drawings { Area, CutLayer, Drawing }
+import /src/drawings { Area, Drawing }
 import /src/geometry { Angle, Arc, Bounds, Degrees, Line, Mm, Outline, Point }
 import /src/laser { Quote }
 import /src/quoting { in_demo, refusal_in_demo }
