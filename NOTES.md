@@ -92,4 +92,6 @@
 - So that the arithmetic is exact, coordinates and lengths are limited to a kilometer, prices to a
   billion, and a job to a second under a billion seconds.
 - Of several true reasons for a refusal, any may be given.
+- The quote's `engraved` has the number of `patches`, and the sum of their `rows` in one pass. If
+  nothing is engraved, both are 0, and the receipt has no "Engraved:" line.
 - The receipt's numbers have no commas, as in "Engraved: 250 patches, 1250 rows".
