@@ -72,8 +72,8 @@
 - A patch's rows divide its rectangle evenly, and are as few as the line spacing allows. Each runs
   from the leftmost outline that its middle meets to the rightmost. A middle that's exactly level
   with an edge or a corner counts as just above it.
-- Each row also takes the time to turn round, or to step to the next if that's longer. Moving
-  sideways between rows takes no time.
+- Each row also takes 2 × speed ÷ acceleration to turn round, or the time to step to the next if
+  that's longer. Moving sideways between rows takes no time.
 - An area burns nothing if, swept alone, the middle of no row would pass through what it covers, to
   the nanometer. One that burns anything counts with its whole outline, even if its patch's rows
   miss it.
@@ -88,7 +88,8 @@
 ### Input and output
 - The space's numbers aren't rounded. Its lengths and speeds have at most 3 decimal places, and its
   prices 2. An unknown JSON field is refused.
-- A drawing's number is rounded by its digits as written, even if it's in quotes.
+- A drawing's number is rounded by its digits as written, even if it's in quotes. Only the command
+  and `read_drawing` round. Plain `json.decode` refuses a fourth decimal place.
 - So that the arithmetic is exact, coordinates and lengths are limited to a kilometer, prices to a
   billion, and a job to a second under a billion seconds.
 - Of several true reasons for a refusal, any may be given.
